@@ -1,0 +1,77 @@
+// Reads the mail in an mbox file, a batch at a time.
+import file_details
+import io
+import extra/mbox
+
+// A message as it's to be stored, without its flag fields.
+pub data Mail { bytes: List<u8>, flags: mbox.Flags }
+
+// Consecutive messages, and the offset in the mailbox at which the next one begins.
+pub data Batch { mail: List<Mail>, end: Size }
+
+// A batch ends with the message that reaches either of these.
+pub data BatchLimits { messages: Size = 1000, bytes: Size = 16 << 20 }
+
+pub type Mailbox { file: io.File, opened_as: io.Stat }
+
+pub fn Mailbox.open(path: Path) -> Mailbox {
+  file = file_details.open_regular_file(path)
+  opened_as = file.stat()
+  Mailbox { file, opened_as }
+}
+
+pub fn Mailbox.size(self) -> Size { Size(@opened_as.size) }
+
+// Offsets mean nothing in a mailbox that a mail program has rewritten.
+fn Mailbox.fail_if_changed(self) {
+  if @file.stat() != @opened_as { fail @file.error(:changed) }
+}
+
+pub type Batches {
+  mailbox: read Mailbox,
+  input: io.Reader,
+  parser: mbox.Reader,
+  start: Size,
+  limits: BatchLimits,
+}
+
+// Reads the bytes from `start`, where a message begins, up to `end`.
+pub fn Mailbox.batches(self, start: Size, end: Size, limits: BatchLimits) -> Batches {
+  require start <= end
+
+  var parser = mbox.Reader.new()
+
+  // Every message fits in this. With no limit at all, an absurd Content-Length field would make the
+  // parser hold the rest of the mailbox in memory.
+  parser.max_message_bytes = end
+  input = @file.reader(at: start, max_bytes: end - start)
+  Batches { mailbox: self, input, parser, start, limits }
+}
+
+fn Batches.offset(self) -> Size { @start + @parser.offset() }
+
+// Returns none at the end. A batch has no mail if there was only folder data or empty lines.
+pub fn Batches.next(edit self) -> Batch? {
+  first = @offset()
+  var mail = List<Mail>()
+  while @next_mail() is some(one) {
+    mail.push(one)
+    if mail.size >= @limits.messages or @offset() - first >= @limits.bytes { break }
+  }
+
+  @mailbox.fail_if_changed()
+  if @offset() == first { none } else { Batch { mail, end: @offset() } }
+}
+
+fn Batches.next_mail(edit self) -> Mail? {
+  loop {
+    is_at_top = @offset() == 0
+    var message = try @parser.next(() => @input.next())
+
+    // Further down, the field that marks folder data can only have come from a sender.
+    if is_at_top and message.is_folder_data() { continue }
+
+    flags = message.take_flags()
+    return Mail { bytes: take message.bytes, flags }
+  }
+}

@@ -1,0 +1,74 @@
+import io
+import system { FakeDisk }
+import extra/mbox
+import ./samples { folder_data, mbox_of, separator }
+
+with Fs, Disk, FileInfo, FileControl = FakeDisk.new()
+
+fn batches_of(contents: Str, start: Size = 0, limits: BatchLimits = BatchLimits {}) -> List<Batch> {
+  io.save("in", contents)
+  mailbox = Mailbox.open("in")
+  var batches = mailbox.batches(start, mailbox.size(), limits), found = List<Batch>()
+  while batches.next() is some(batch) { found.push(batch) }
+  found
+}
+
+fn texts_in(contents: Str, start: Size = 0) -> List<Text> {
+  batches_of(contents, start).flat_map(batch => batch.mail.map(mail => mail.bytes.utf8_lossy()))
+}
+
+test "flag fields are taken from the header alone" {
+  [batch] = batches_of(mbox_of(["Status: RO\nTo: b\nX-Status: A\n\nStatus: R\n"])) else panic("one")
+  expect batch.mail == [
+    Mail {
+      bytes: "To: b\n\nStatus: R\n".bytes,
+      flags: mbox.Flags { standard: [:seen, :old, :answered] },
+    },
+  ]
+}
+
+test "folder data is skipped at the top, and is mail anywhere else" {
+  expect texts_in(mbox_of([folder_data, "To: b\n"])) == ["To: b\n"]
+  expect texts_in(mbox_of([folder_data, folder_data])) == [folder_data]
+  expect texts_in(mbox_of(["To: b\n", folder_data]), mbox_of(["To: b\n"]).size) == [folder_data]
+}
+
+test "real mail at the top is kept, though Dovecot has added its own field" {
+  expect texts_in(mbox_of(["X-IMAPbase: 1578 3\nTo: b\n"])) == ["To: b\n"]
+}
+
+test "quoting is undone, unless a Content-Length field gives the body's size" {
+  expect texts_in(mbox_of(["To: b\n\n>From a\n>>From b\n"])) == ["To: b\n\nFrom a\n>From b\n"]
+
+  body = ">From a\n\n{separator}"
+  expect texts_in(mbox_of(["To: b\nContent-Length: {body.size}\n\n{body}"])) == ["To: b\n\n{body}"]
+}
+
+test "a wrong Content-Length field swallows nothing" {
+  length = each(0, 1, 10, 60, 500, 99_999_999_999)
+  expect texts_in(mbox_of([
+    "To: b\nContent-Length: {length}\n\nx\n",
+    "To: c\n\n{"y".repeat(50)}\n",
+  ])) == ["To: b\n\nx\n", "To: c\n\n{"y".repeat(50)}\n"]
+}
+
+test "a batch ends at either limit, where the next message begins" {
+  size = mbox_of(["To: b\n"]).size
+  limits = each(BatchLimits { messages: 2 }, BatchLimits { bytes: size + 1 })
+  batches = batches_of(mbox_of(["To: b\n", "To: c\n", "To: d\n"]), limits: limits)
+  expect batches.map(batch => (batch.mail.size, batch.end)) == [(2, 2 * size), (1, 3 * size)]
+}
+
+test "an empty file has no mail, and other text isn't a mailbox" {
+  expect texts_in(each("", "\n")) == []
+  expect texts_in("Dear Ann\n") fails mbox.FormatError {}
+}
+
+test "nothing is returned from a mailbox that has changed since it was opened" {
+  io.save("in", mbox_of(["To: b\n", "To: c\n"]))
+  mailbox = Mailbox.open("in")
+  var batches = mailbox.batches(0, mailbox.size(), BatchLimits { messages: 1 })
+  _ = batches.next()
+  io.open_to_write("in").add("more")
+  expect batches.next() fails io.Error { reason: :changed, .. }
+}
