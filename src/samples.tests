@@ -1,8 +1,7 @@
 // Mailboxes that the tests share.
 pub const separator = "From ann@example.org Thu Jan  2 03:04:05 2020\n"
 
-pub const folder_data =
-  "X-IMAP: 1578 0000000003\nSubject: DON'T DELETE THIS MESSAGE -- FOLDER INTERNAL DATA\n\nNot mail.\n"
+pub const folder_data = "X-IMAP: 1578 0000000003\nSubject: DON'T DELETE THIS MESSAGE -- FOLDER INTERNAL DATA\n\nNot mail.\n"
 
 pub fn mbox_of(messages: [Str]) -> Text {
   messages.map(message => "{separator}{message}\n").join("")
