@@ -1,30 +1,79 @@
-// Converts a mailbox into a maildir.
+// Converts a mailbox into a maildir, carrying on from where an earlier run stopped.
+import io
 import unix { Process }
-import ./mailbox { BatchLimits, Mailbox }
+import ./mailbox { Batch, BatchLimits, Mail, Mailbox }
 import ./maildir { Maildir, MessageFile }
 import ./names { Stamp }
+import ./progress { Conversion, Progress }
 
 pub data NoHostName {}
 
-// Returns the number of messages written.
+// Returns the number of messages that this run wrote.
 pub fn convert(from: Path, to: Path, limits: BatchLimits) -> Size {
   source = Mailbox.open(from)
+  path = io.real_path(from)
   target = Maildir.open(to)
-  stamp = new_stamp()
+  var run = Run { progress: target.load_progress(), target, limits }
 
-  var batches = source.batches(0, source.size(), limits), count: Size = 0
-  while batches.next() is some(batch) {
-    var files = List<MessageFile>()
-    for mail in batch.mail {
-      count += 1
-      name = stamp.file_name(count, mail.flags)
-      files.push(MessageFile { folder: names.folder_for(mail.flags), name, bytes: mail.bytes })
-    }
+  index = run.progress.conversions.find_where(conversion => conversion.mailbox == path) else {
+    run.progress.conversions.push(Conversion {
+      mailbox: path,
+      stamp: new_stamp(),
+      end: source.size(),
+      offset: 0,
+      count: 0,
+    })
 
-    target.deliver(files)
+    run.progress.conversions.size - 1
   }
 
-  count
+  run.finish(source, index)
+  run.written
+}
+
+type Run { target: Maildir, progress: Progress, limits: BatchLimits, written: Size = 0 }
+
+// Converts whatever remains of one of the progress's conversions.
+fn Run.finish(edit self, source: Mailbox, index: Size) {
+  // The stamp has to be durable before any file has it. One that was loaded may not be, if the run
+  // that saved it was killed.
+  @target.save_progress(@progress)
+
+  conversion = @progress.conversions[index]
+  if conversion.is_finished() { return }
+
+  @target.remove_drafts(conversion.stamp)
+  in_place = @target.counts_in_place(conversion.stamp)
+  var batches = source.batches(conversion.offset, conversion.end, @limits)
+  while batches.next() is some(batch) { @commit(index, batch, in_place) }
+}
+
+// Puts a batch's files in place, and then saves the progress past it.
+fn Run.commit(edit self, index: Size, batch: Batch, in_place: Set<Size>) {
+  edit conversion = @progress.conversions[index]
+  files = missing_files(conversion, batch.mail, in_place)
+  @target.deliver(files)
+  @written += files.size
+
+  conversion.offset = batch.end
+  conversion.count += batch.mail.size
+  @target.save_progress(@progress)
+}
+
+// Returns the files for a conversion's next messages, apart from those that are already in place.
+fn missing_files(conversion: Conversion, mail: [Mail], in_place: Set<Size>) -> List<MessageFile> {
+  var files = List<MessageFile>()
+  for i, one in mail {
+    count = conversion.count + i + 1
+    if not in_place.has(count) { files.push(file_for(conversion.stamp, count, one)) }
+  }
+
+  files
+}
+
+fn file_for(stamp: Stamp, count: Size, mail: Mail) -> MessageFile {
+  name = stamp.file_name(count, mail.flags)
+  MessageFile { folder: names.folder_for(mail.flags), name, bytes: mail.bytes }
 }
 
 fn new_stamp() -> Stamp {

@@ -1,22 +1,62 @@
 // Puts files in a maildir, so that they're whole when they appear and they survive a power cut.
 import io
+import json
+import ./names { Stamp }
+import ./progress { Progress }
+
+// Mail programs take a name that begins with a dot for a subfolder, and ignore this one.
+const progress_name = "mbox2maildir.json"
+
+pub data DamagedProgress { path: Text, problem: Text }
 
 // `folder` is new or cur.
-pub data MessageFile { folder: Text, name: Text, bytes: List<u8> }
+pub data MessageFile { folder: Text, name: Text, bytes: [u8] }
 
 fn MessageFile.draft_path(self) -> Text { "tmp/{@name}" }
 fn MessageFile.final_path(self) -> Text { "{@folder}/{@name}" }
 
-pub type Maildir { root: io.Folder }
+pub type Maildir { root: io.Folder, lock: io.Lock }
 
-// Creates whatever is missing.
+// Creates whatever is missing, and waits until no other run is using the maildir.
 pub fn Maildir.open(path: Path) -> Maildir {
   root = io.Folder.open_or_create(path)
+  lock = root.lock()
   for folder in ["tmp", "new", "cur"] { root.make_folders(folder) }
-  Maildir { root }
+  Maildir { root, lock }
 }
 
-// The files share their syncs, which take most of the time.
+pub fn Maildir.load_progress(self) -> Progress {
+  saved = @root.read(progress_name) catch io.Error { reason: :missing, .. } { return Progress {} }
+  json.decode_saved<Progress>(saved) catch e {
+    fail DamagedProgress { path: @root.name_of(progress_name), problem: "{e}" }
+  }
+}
+
+pub fn Maildir.save_progress(self, progress: Progress) {
+  @root.save(progress_name, json.encode(progress))
+}
+
+// Returns the counts in the names of a conversion's files in new and cur.
+pub fn Maildir.counts_in_place(self, stamp: Stamp) -> Set<Size> {
+  var counts = Set<Size>()
+
+  // A mail program may move a file from new to cur meanwhile, so new has to come first.
+  for folder in ["new", "cur"] {
+    counts.extend(@root.list_names(folder).filter_map(name => stamp.count_in(name)))
+  }
+
+  counts
+}
+
+// Removes what an interrupted run left in tmp, which may be incomplete.
+pub fn Maildir.remove_drafts(self, stamp: Stamp) {
+  for name in @root.list_names("tmp") {
+    if stamp.count_in(name) is not none { @root.remove("tmp/{name}", durable: false) }
+  }
+}
+
+// The files share their syncs, which take most of the time. Even with no files, this makes the
+// names that an interrupted run left in new and cur durable.
 pub fn Maildir.deliver(self, files: [MessageFile]) {
   // A file is synced after it's written, and before it's moved.
   claim before io.Folder.rename_new(_, from) {
@@ -29,7 +69,7 @@ pub fn Maildir.deliver(self, files: [MessageFile]) {
 
   claim before Maildir.write_draft { io.Folder.sync_all never called }
 
-  // On success, every file has been moved, and then both folders have been synced.
+  // On success, every file has been moved, and then its folder has been synced.
   claim before io.Folder.sync {
     every file in files {
       io.Folder.rename_new(from: file.draft_path(), to: file.final_path()) returned _
@@ -47,6 +87,7 @@ pub fn Maildir.deliver(self, files: [MessageFile]) {
 
   @root.sync("new")
   @root.sync("cur")
+  @root.sync("tmp")  // Otherwise a power cut could bring the old names back.
 }
 
 fn Maildir.write_draft(self, file: MessageFile) {

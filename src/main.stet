@@ -5,8 +5,9 @@ import system
 import extra/mbox
 import ./convert
 import ./mailbox { BatchLimits }
+import ./maildir
 
-// Converts an mbox file into a maildir.
+// Converts an mbox file into a maildir. If it's interrupted, run it again to carry on.
 data Options {
   mailbox: cli.File,  // the mbox file, which is only read
   maildir: cli.File,  // the maildir, which is created if it's missing
@@ -25,6 +26,8 @@ fn run(limits: BatchLimits) -> u8 {
       io.Error(error) => error.unquoted()
       mbox.FormatError(error) => "{options.mailbox.path()}: {error}"
       mbox.TooLargeError(_) => panic("a message can't be larger than its mailbox")
+      maildir.DamagedProgress(damaged) =>
+        "{damaged.path}: the progress is damaged: {damaged.problem}"
       convert.NoHostName(_) => "can't find this host's name"
     }
 

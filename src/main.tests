@@ -1,6 +1,7 @@
 // These tests run the command on a simulated machine, with the mailbox `in` and the maildir `out`.
+import sim
 import extra/mbox { Flag }
-import server/scenarios { CommandResult, main_host, read_file, run_command, write_file }
+import server/scenarios { CommandResult, main_host, power_loss, read_file, run_command, write_file }
 import ./samples { folder_data, mbox_of }
 
 // With batches this small, a few messages are enough to fill several.
@@ -72,6 +73,67 @@ test "mistakes are reported" with scenarios {
       .starts_with("mbox2maildir: letter: the file isn't an mbox")
     expect run_command("in in") == failure("in: it isn't a folder")
     expect run_command("in").exit_code == 2
+  })
+}
+
+test "a finished conversion isn't repeated, even for mail that has since been deleted"
+    with scenarios {
+  with_mailbox(sample, () => {
+    expect run_command("in out").exit_code == 0
+    scenarios.remove_file(paths_in("new").sorted()[0])
+    expect run_command("./in out") == CommandResult { stdout: "0 messages written\n" }
+    expect stored() == sample_files[1..]
+  })
+}
+
+test "two mailboxes can share a maildir" with scenarios {
+  with_mailbox(sample, () => {
+    write_file("other", mbox_of(["To: b\n"]))
+    expect run_command("in out").stdout == "5 messages written\n"
+    expect run_command("other out").stdout == "1 message written\n"
+    expect run_command("in out").stdout == "0 messages written\n"
+    expect stored().size == 6
+  })
+}
+
+test "damaged progress stops the conversion, which could otherwise repeat mail" with scenarios {
+  with_mailbox(sample, () => {
+    write_file("out/mbox2maildir.json", each("", `{"conversions":[{}]}`))
+    result = run_command("in out")
+    expect result.exit_code == 1 and result.stderr.contains("the progress is damaged")
+    expect stored() == []
+  })
+}
+
+test "whatever fails, each message ends up in exactly one file" with scenarios {
+  with_mailbox(sample, () => {
+    simulate(
+      () => for _ in 0..2 {
+        _ = run_command("in out")
+        expect stored().all(file => sample_files.has(file))
+      }
+    )
+
+    expect run_command("in out").exit_code == 0
+    power_loss()
+    expect stored() == sample_files
+    expect paths_in("tmp") == []
+  })
+}
+
+test "two runs at once write each message once" with scenarios {
+  with_mailbox(sample, () => {
+    operation = each(1..=200)
+    (first, second) = sim.pause_at_file_operation(
+      operation,
+      1s,
+      () => run_command("in out"),
+      _ => run_command("in out"),
+    )
+
+    if operation == 200 { expect second is none }  // So no operation was left out.
+    expect first.exit_code == 0 and (second?.exit_code else 0) == 0
+    expect stored() == sample_files
   })
 }
 

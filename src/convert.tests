@@ -1,0 +1,93 @@
+import io
+import json
+import system { FakeDisk }
+import unix { FakeProcess, FileControl }
+import ./samples { folder_data, mbox_of }
+
+with Fs, Disk, FileInfo, FileControl = FakeDisk.new(), Process = FakeProcess.new()
+
+const messages: List<Text> = ["To: a\n", "Status: R\nTo: b\n", "To: c\n", "To: d\n", "To: e\n"]
+const contents = mbox_of([folder_data]) + mbox_of(messages.map(message => message[..]))
+const pairs = BatchLimits { messages: 2 }
+
+// Works out from the mailbox itself how many messages begin before an offset.
+fn messages_before(offset: Size) -> Size { Size(max(contents[..offset].count("From ") - 1, 0)) }
+
+fn was_moved(stamp: Stamp, count: Size) -> Bool {
+  FileControl.rename_new_in.calls.any(call => {
+    stamp.count_in(call.args.to.utf8_lossy()) == count and call.result == :done
+  })
+}
+
+// Whether these bytes are progress that points past a message whose file hasn't been moved.
+fn is_premature(written: [u8]) -> Bool {
+  progress = json.try_decode<Progress>(written.utf8_lossy()) else return false
+  progress.conversions.any(conversion => {
+    for count in 1..=messages_before(conversion.offset) {
+      if not was_moved(conversion.stamp, count) { return true }
+    }
+
+    false
+  })
+}
+
+fn saved_counts() -> List<Size> {
+  saves =
+    Disk.write_at.calls.filter_map(call => json.try_decode<Progress>(call.args.data.utf8_lossy()))
+  saves.map(progress => progress.conversions[0].count)
+}
+
+test "progress is saved after each batch, once its files are in place" {
+  io.save("in", contents)
+  expect convert("in", "out", pairs) == 5
+  expect saved_counts() == [0, 2, 4, 5]
+  expect before Disk.write_at(_, _, written) { not is_premature(written) }
+}
+
+test "progress isn't saved past a file that couldn't be moved, and the next run carries on" {
+  io.save("in", contents)
+  failing = each(0..80)
+  Fs.failing_changes = [failing]
+  has_failed = {
+    _ = convert("in", "out", pairs)
+    false
+  } catch io.Error(_) {
+    true
+  }
+
+  if failing == 79 { expect not has_failed }  // So no change was left out.
+
+  Fs.failing_changes = []
+  _ = convert("in", "out", pairs)
+  expect before Disk.write_at(_, _, written) { not is_premature(written) }
+  expect FileControl.rename_new_in.calls.count(call => call.result == :done) == 5
+}
+
+test "a file that a mail program has moved since the interruption isn't written again" {
+  io.save("in", contents)
+  FileControl.rename_new_in.answer_next(:failed(:full))
+  expect convert("in", "out", pairs) fails io.Error { reason: :full, .. }
+
+  // The first file gets into place without the progress knowing, and is then read.
+  name = io.list_names("out/tmp")[0]
+  io.rename("out/tmp/{name}", "out/cur/{name.trim_suffix(":2,")},U=7:2,S")
+
+  expect convert("in", "out", pairs) == 4
+  expect io.list_names("out/new").size == 3 and io.list_names("out/cur").size == 2
+}
+
+test "only this conversion's leftovers are removed from tmp, and they're never trusted" {
+  io.save("in", contents)
+  FileControl.rename_new_in.answer_next(:failed(:full))
+  expect convert("in", "out", pairs) fails io.Error { reason: :full, .. }
+
+  [first, second] = io.list_names("out/tmp") else panic("a batch has two files")
+  io.save("out/tmp/{first}", "To")
+  io.remove("out/tmp/{second}")  // Mail programs remove old files from tmp.
+  io.save("out/tmp/1.2.other", "Another program's")
+
+  expect convert("in", "out", pairs) == 5
+  expect io.read_text("out/new/{first}") == "To: a\n"
+  expect io.read_text("out/cur/{second}") == "To: b\n"
+  expect io.list_names("out/tmp") == ["1.2.other"]
+}
