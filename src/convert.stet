@@ -1,10 +1,11 @@
 // Converts a mailbox into a maildir, carrying on from where an earlier run stopped.
 import io
 import unix { Process }
+import extra/mbox
 import ./mailbox { Batch, BatchLimits, Mail, Mailbox }
 import ./maildir { Maildir, MessageFile }
 import ./names { Stamp }
-import ./progress { Conversion, Progress }
+import ./progress { Conversion, MailboxChanged, Progress }
 
 pub data NoHostName {}
 
@@ -12,33 +13,46 @@ pub data NoHostName {}
 pub fn convert(from: Path, to: Path, limits: BatchLimits) -> Size {
   source = Mailbox.open(from)
   path = io.real_path(from)
+  _ = source.has_message_at(0)  // What isn't a mailbox is refused before anything is created.
+
   target = Maildir.open(to)
   var run = Run { progress: target.load_progress(), target, limits }
-
-  index = run.progress.conversions.find_where(conversion => conversion.mailbox == path) else {
-    run.progress.conversions.push(Conversion {
-      mailbox: path,
-      stamp: new_stamp(),
-      end: source.size(),
-      offset: 0,
-      count: 0,
-    })
-
-    run.progress.conversions.size - 1
-  }
-
-  run.finish(source, index)
+  for index in run.plan(source, path) { run.finish(source, index) }
   run.written
 }
 
 type Run { target: Maildir, progress: Progress, limits: BatchLimits, written: Size = 0 }
 
-// Converts whatever remains of one of the progress's conversions.
-fn Run.finish(edit self, source: Mailbox, index: Size) {
-  // The stamp has to be durable before any file has it. One that was loaded may not be, if the run
+// Returns the positions of the conversions that cover the mailbox, and adds one for any new mail.
+fn Run.plan(edit self, source: Mailbox, path: Str) -> List<Size> {
+  end = source.size()
+  checksums = source.checksums(@progress.conversions.map(conversion => conversion.end) + [end])
+  var indexes = @progress.conversions_of(path, checksums)
+
+  // If no message begins where the last conversion ended, its last message has since grown.
+  offset = indexes.map(index => @progress.conversions[index].end).max() else 0
+  has_new_mail = source.has_message_at(offset) catch mbox.FormatError(_) { fail MailboxChanged {} }
+  if has_new_mail {
+    checksum = checksums.get(end) else panic("the mailbox reaches its own size")
+    indexes.push(@progress.conversions.size)
+    @progress.conversions.push(Conversion {
+      mailbox: path,
+      stamp: new_stamp(),
+      end,
+      checksum,
+      offset,
+      count: 0,
+    })
+  }
+
+  // A stamp has to be durable before any file has it. One that was loaded may not be, if the run
   // that saved it was killed.
   @target.save_progress(@progress)
+  indexes
+}
 
+// Converts whatever remains of one of the progress's conversions.
+fn Run.finish(edit self, source: Mailbox, index: Size) {
   conversion = @progress.conversions[index]
   if conversion.is_finished() { return }
 

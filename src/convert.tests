@@ -76,6 +76,17 @@ test "a file that a mail program has moved since the interruption isn't written 
   expect io.list_names("out/new").size == 3 and io.list_names("out/cur").size == 2
 }
 
+test "a change to a message that's in place, but past the saved progress, is noticed" {
+  io.save("in", contents)
+  FileControl.rename_new_in.answer_next(:failed(:full))
+  expect convert("in", "out", pairs) fails io.Error { reason: :full, .. }
+  name = io.list_names("out/tmp")[0]
+  io.rename("out/tmp/{name}", "out/new/{name}")
+
+  io.save("in", contents.replace("To: a", "To: z"))
+  expect convert("in", "out", pairs) fails MailboxChanged {}
+}
+
 test "only this conversion's leftovers are removed from tmp, and they're never trusted" {
   io.save("in", contents)
   FileControl.rename_new_in.answer_next(:failed(:full))

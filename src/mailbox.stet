@@ -1,6 +1,7 @@
 // Reads the mail in an mbox file, a batch at a time.
 import file_details
 import io
+import xxh
 import extra/mbox
 
 // A message as it's to be stored, without its flag fields.
@@ -25,6 +26,27 @@ pub fn Mailbox.size(self) -> Size { Size(@opened_as.size) }
 // Offsets mean nothing in a mailbox that a mail program has rewritten.
 fn Mailbox.fail_if_changed(self) {
   if @file.stat() != @opened_as { fail @file.error(:changed) }
+}
+
+// Returns a checksum of the first n bytes, for each n in `sizes` that the mailbox reaches.
+pub fn Mailbox.checksums(self, sizes: [Size]) -> Map<Size, u64> {
+  var checksums = Map<Size, u64>(), hash = xxh.Xxh64.new(), done: Size = 0
+  for size in sizes.sorted() {
+    if size > @size() { break }
+    @file.read_with(at: done, max_bytes: size - done, chunk => hash.add(chunk))
+    checksums[size] = hash.digest()
+    done = size
+  }
+
+  @fail_if_changed()
+  checksums
+}
+
+// Returns false if there are only empty lines from `start` on, and fails if anything but a message
+// comes after those.
+pub fn Mailbox.has_message_at(self, start: Size) -> Bool {
+  var rest = @batches(start, @size(), BatchLimits {})
+  rest.next_message() is not none
 }
 
 pub type Batches {
@@ -63,10 +85,12 @@ pub fn Batches.next(edit self) -> Batch? {
   if @offset() == first { none } else { Batch { mail, end: @offset() } }
 }
 
+fn Batches.next_message(edit self) -> mbox.Message? { @parser.next(() => @input.next()) }
+
 fn Batches.next_mail(edit self) -> Mail? {
   loop {
     is_at_top = @offset() == 0
-    var message = try @parser.next(() => @input.next())
+    var message = try @next_message()
 
     // Further down, the field that marks folder data can only have come from a sender.
     if is_at_top and message.is_folder_data() { continue }

@@ -6,6 +6,10 @@ import extra/mbox
 import ./convert
 import ./mailbox { BatchLimits }
 import ./maildir
+import ./progress
+
+const changed_advice = "it has changed since its conversion began, so carrying on could lose or "
+  + "repeat mail; convert it into a new maildir"
 
 // Converts an mbox file into a maildir. If it's interrupted, run it again to carry on.
 data Options {
@@ -28,6 +32,7 @@ fn run(limits: BatchLimits) -> u8 {
       mbox.TooLargeError(_) => panic("a message can't be larger than its mailbox")
       maildir.DamagedProgress(damaged) =>
         "{damaged.path}: the progress is damaged: {damaged.problem}"
+      progress.MailboxChanged(_) => "{options.mailbox.path()}: {changed_advice}"
       convert.NoHostName(_) => "can't find this host's name"
     }
 

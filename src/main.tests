@@ -1,7 +1,9 @@
 // These tests run the command on a simulated machine, with the mailbox `in` and the maildir `out`.
 import sim
 import extra/mbox { Flag }
-import server/scenarios { CommandResult, main_host, power_loss, read_file, run_command, write_file }
+import server/scenarios {
+  CommandResult, main_host, power_loss, read_file, run_command, wait, write_file,
+}
 import ./samples { folder_data, mbox_of }
 
 // With batches this small, a few messages are enough to fill several.
@@ -93,6 +95,50 @@ test "two mailboxes can share a maildir" with scenarios {
     expect run_command("other out").stdout == "1 message written\n"
     expect run_command("in out").stdout == "0 messages written\n"
     expect stored().size == 6
+  })
+}
+
+test "a mailbox that has been moved isn't converted again" with scenarios {
+  with_mailbox(sample, () => {
+    expect run_command("in out").exit_code == 0
+    write_file("moved", sample)
+    expect run_command("moved out") == CommandResult { stdout: "0 messages written\n" }
+    expect stored() == sample_files
+  })
+}
+
+test "mail that arrives after any interruption is converted with the rest" with scenarios {
+  with_mailbox(sample, () => {
+    simulate(() => { _ = run_command("in out") })
+    write_file("in", sample + mbox_of(["To: b\n"]))
+    wait(2s)
+
+    expect run_command("in out").exit_code == 0
+    expect run_command("in out") == CommandResult { stdout: "0 messages written\n" }
+    expect stored() == sample_files + [Stored { folder: "new", letters: "", text: "To: b\n" }]
+  })
+}
+
+test "a mailbox that has been rewritten, cut or continued in mid-message is refused"
+    with scenarios {
+  with_mailbox(sample, () => {
+    expect run_command("in out").exit_code == 0
+    write_file(
+      "in",
+      each(sample.replace("five", "nine"), mbox_of([folder_data]), sample + "More\n"),
+    )
+    expect run_command("in out") == failure("in: {changed_advice}")
+    expect stored() == sample_files
+  })
+}
+
+test "a file that wasn't a mailbox leaves no trace, and can be mended" with scenarios {
+  with_mailbox("Junk\n" + sample, () => {
+    expect run_command("in out").exit_code == 1
+    expect not main_host().edit_disk(disk => disk.is_folder("out"))
+    write_file("in", sample)
+    expect run_command("in out").exit_code == 0
+    expect stored() == sample_files
   })
 }
 
