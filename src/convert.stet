@@ -87,7 +87,12 @@ fn missing_files(conversion: Conversion, mail: [Mail], in_place: Set<Size>) -> L
 
 fn file_for(stamp: Stamp, count: Size, mail: Mail) -> MessageFile {
   name = stamp.file_name(count, mail.flags)
-  MessageFile { folder: names.folder_for(mail.flags), name, bytes: mail.bytes }
+  MessageFile {
+    folder: names.folder_for(mail.flags),
+    name,
+    bytes: mail.bytes,
+    received_at: mail.received_at,
+  }
 }
 
 fn new_stamp() -> Stamp {

@@ -87,6 +87,14 @@ test "a change to a message that's in place, but past the saved progress, is not
   expect convert("in", "out", pairs) fails MailboxChanged {}
 }
 
+test "a file is dated by its separator line, or else when it's written" {
+  io.save("in", mbox_of(["To: a\n"]) + "From - \nTo: b\n")
+  expect convert("in", "out", pairs) == 2
+  [dated, undated] = io.list("out/new") else panic("there are two messages")
+  expect "{dated.stat.modified.moment()}" == "2020-01-02T03:04:05.000Z"
+  expect undated.stat.modified.moment() >= Clock.now() - 1m
+}
+
 test "only this conversion's leftovers are removed from tmp, and they're never trusted" {
   io.save("in", contents)
   FileControl.rename_new_in.answer_next(:failed(:full))

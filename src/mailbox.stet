@@ -5,7 +5,7 @@ import xxh
 import extra/mbox
 
 // A message as it's to be stored, without its flag fields.
-pub data Mail { bytes: List<u8>, flags: mbox.Flags }
+pub data Mail { bytes: List<u8>, flags: mbox.Flags, received_at: Moment? = none }
 
 // Consecutive messages, and the offset in the mailbox at which the next one begins.
 pub data Batch { mail: List<Mail>, end: Size }
@@ -96,6 +96,6 @@ fn Batches.next_mail(edit self) -> Mail? {
     if is_at_top and message.is_folder_data() { continue }
 
     flags = message.take_flags()
-    return Mail { bytes: take message.bytes, flags }
+    return Mail { bytes: take message.bytes, flags, received_at: message.received_at }
   }
 }

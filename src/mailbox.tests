@@ -23,6 +23,7 @@ test "flag fields are taken from the header alone" {
     Mail {
       bytes: "To: b\n\nStatus: R\n".bytes,
       flags: mbox.Flags { standard: [:seen, :old, :answered] },
+      received_at: Moment.from_seconds(1577934245),
     },
   ]
 }

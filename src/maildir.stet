@@ -1,6 +1,8 @@
 // Puts files in a maildir, so that they're whole when they appear and they survive a power cut.
+import file_details
 import io
 import json
+import system
 import ./names { Stamp }
 import ./progress { Progress }
 
@@ -10,7 +12,7 @@ const progress_name = "mbox2maildir.json"
 pub data DamagedProgress { path: Text, problem: Text }
 
 // `folder` is new or cur.
-pub data MessageFile { folder: Text, name: Text, bytes: [u8] }
+pub data MessageFile { folder: Text, name: Text, bytes: [u8], received_at: Moment? }
 
 fn MessageFile.draft_path(self) -> Text { "tmp/{@name}" }
 fn MessageFile.final_path(self) -> Text { "{@folder}/{@name}" }
@@ -95,5 +97,11 @@ fn Maildir.write_draft(self, file: MessageFile) {
 
   draft = @root.create_new(file.draft_path(), replacing: none)
   draft.add(file.bytes)
+
+  // Mail programs take this for the time that the message arrived.
+  if file.received_at is some(time) {
+    file_details.set_metadata(draft, modified: system.FileTime.of(time))
+  }
+
   draft.close()
 }
