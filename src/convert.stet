@@ -21,7 +21,13 @@ pub fn convert(from: Path, to: Path, limits: BatchLimits) -> Size {
   run.written
 }
 
-type Run { target: Maildir, progress: Progress, limits: BatchLimits, written: Size = 0 }
+type Run {
+  target: Maildir,
+  progress: Progress,
+  limits: BatchLimits,
+  written: Size = 0,
+  has_warned: Bool = false,
+}
 
 // Returns the positions of the conversions that cover the mailbox, and adds one for any new mail.
 fn Run.plan(edit self, source: Mailbox, path: Str) -> List<Size> {
@@ -59,7 +65,19 @@ fn Run.finish(edit self, source: Mailbox, index: Size) {
   @target.remove_drafts(conversion.stamp)
   in_place = @target.counts_in_place(conversion.stamp)
   var batches = source.batches(conversion.offset, conversion.end, @limits)
-  while batches.next() is some(batch) { @commit(index, batch, in_place) }
+  while batches.next() is some(batch) {
+    @warn_of_lost_keywords(batch.mail)
+    @commit(index, batch, in_place)
+  }
+}
+
+// This doesn't wait for the end of the run, which may be interrupted.
+fn Run.warn_of_lost_keywords(edit self, mail: [Mail]) {
+  if @has_warned { return }
+  keywords = mail.flat_map(one => copy one.flags.keywords)
+  lost = keywords.first_where(keyword => not names.is_forwarded(keyword)) else return
+  Log.line("mbox2maildir: keywords such as {lost} have no maildir flag, and are left out")
+  @has_warned = true
 }
 
 // Puts a batch's files in place, and then saves the progress past it.

@@ -67,6 +67,18 @@ test "a mailbox with no mail gives an empty maildir" with scenarios {
   })
 }
 
+test "there's one warning about keywords that are left out" with scenarios {
+  tagged = "X-Keywords: $Forwarded work\nTo: b\n"
+  with_mailbox(mbox_of([tagged, tagged, tagged]), () => {
+    expect run_command("in out") == CommandResult {
+      stdout: "3 messages written\n",
+      stderr: "mbox2maildir: keywords such as work have no maildir flag, and are left out\n",
+    }
+
+    expect stored() == List.filled(3, Stored { folder: "cur", letters: "P", text: "To: b\n" })
+  })
+}
+
 test "mistakes are reported" with scenarios {
   with_mailbox(sample, () => {
     write_file("letter", "Dear Ann\n")

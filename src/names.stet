@@ -1,12 +1,16 @@
 // The names of a maildir's files, such as 1799312880.P4242R5f0c39a1e7b2d846Q0000017.myhost:2,FS.
 import extra/mbox { Flags }
 
+// This is the only keyword that a maildir has a letter for.
+pub fn is_forwarded(keyword: Str) -> Bool { keyword.equals_no_case_ascii("$Forwarded") }
+
 // Returns the maildir's letters for these flags. `old` has none, since it only picks the folder.
 pub fn flag_letters(flags: Flags) -> Text {
   claim every i in 1..result.size { result.bytes[i - 1] < result.bytes[i] }
-  claim every letter in result.bytes { letter is 'D' | 'F' | 'R' | 'S' | 'T' }
+  claim every letter in result.bytes { letter is 'D' | 'F' | 'P' | 'R' | 'S' | 'T' }
   claim result.bytes.has('D') == flags.standard.has(:draft)
   claim result.bytes.has('F') == flags.standard.has(:flagged)
+  claim result.bytes.has('P') == flags.keywords.any(keyword => is_forwarded(keyword))
   claim result.bytes.has('R') == flags.standard.has(:answered)
   claim result.bytes.has('S') == flags.standard.has(:seen)
   claim result.bytes.has('T') == flags.standard.has(:deleted)
@@ -14,6 +18,7 @@ pub fn flag_letters(flags: Flags) -> Text {
   var letters = ""
   if flags.standard.has(:draft) { letters.push('D') }
   if flags.standard.has(:flagged) { letters.push('F') }
+  if flags.keywords.any(keyword => is_forwarded(keyword)) { letters.push('P') }
   if flags.standard.has(:answered) { letters.push('R') }
   if flags.standard.has(:seen) { letters.push('S') }
   if flags.standard.has(:deleted) { letters.push('T') }
@@ -22,7 +27,7 @@ pub fn flag_letters(flags: Flags) -> Text {
 
 // Mail programs only look for flags in cur, so new is for messages that have none.
 pub fn folder_for(flags: Flags) -> Text {
-  if flags.standard.is_empty() { "new" } else { "cur" }
+  if flag_letters(flags).is_empty() and not flags.standard.has(:old) { "new" } else { "cur" }
 }
 
 // What sets one conversion's names apart from all others: when and where it began. `nonce` is

@@ -8,6 +8,14 @@ test "letters are sorted, and a repeated flag has one" {
   expect flag_letters(Flags { standard: [:old] }) == ""
 }
 
+test "$Forwarded is the only keyword with a letter" {
+  forwarded = Flags { keywords: ["$Forwarded", "$Junk", "$forwarded"] }
+  expect flag_letters(Flags { ..forwarded, standard: copy Flag.all }) == "DFPRST"
+  expect folder_for(forwarded) == "cur"
+  expect flag_letters(Flags { keywords: ["$Junk"] }) == ""
+  expect folder_for(Flags { keywords: ["$Junk"] }) == "new"
+}
+
 test "only a message without flags is new" {
   expect folder_for(Flags {}) == "new"
   expect folder_for(Flags { standard: [each(Flag.all)] }) == "cur"
