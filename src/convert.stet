@@ -34,6 +34,7 @@ fn Run.plan(edit self, source: Mailbox, path: Str) -> List<Size> {
   end = source.size()
   checksums = source.checksums(@progress.conversions.map(conversion => conversion.end) + [end])
   var indexes = @progress.conversions_of(path, checksums)
+  for index in indexes { _ = @progress.conversions[index].paths.push_unique(path) }
 
   // If no message begins where the last conversion ended, its last message has since grown.
   offset = indexes.map(index => @progress.conversions[index].end).max() else 0
@@ -42,7 +43,7 @@ fn Run.plan(edit self, source: Mailbox, path: Str) -> List<Size> {
     checksum = checksums.get(end) else panic("the mailbox reaches its own size")
     indexes.push(@progress.conversions.size)
     @progress.conversions.push(Conversion {
-      mailbox: path,
+      paths: [path],
       stamp: new_stamp(),
       end,
       checksum,

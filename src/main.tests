@@ -110,11 +110,13 @@ test "two mailboxes can share a maildir" with scenarios {
   })
 }
 
-test "a mailbox that has been moved isn't converted again" with scenarios {
+test "a mailbox that has been moved isn't converted again, even if it then changes" with scenarios {
   with_mailbox(sample, () => {
     expect run_command("in out").exit_code == 0
     write_file("moved", sample)
     expect run_command("moved out") == CommandResult { stdout: "0 messages written\n" }
+    write_file("moved", sample.replace("Status: O", "Status: RO"))
+    expect run_command("moved out") == failure("moved: {changed_advice}")
     expect stored() == sample_files
   })
 }

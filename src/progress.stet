@@ -8,7 +8,7 @@ import ./names { Stamp }
 // A conversion keeps its stamp when it's resumed, so each of its messages has just one name. A
 // later run can then find a file that was moved into place just before an interruption.
 pub data Conversion {
-  mailbox: Text,  // its absolute path
+  paths: List<Text>,  // the absolute paths at which the mailbox has been seen
   stamp: Stamp,
   end: Size,
   checksum: u64,  // of all the mailbox's bytes before `end`
@@ -37,7 +37,7 @@ pub fn Progress.conversions_of(self, path: Str, checksums: Checksums) -> List<Si
   for index, conversion in @conversions {
     if conversion.is_part_of(checksums) {
       found.push(index)
-    } else if conversion.mailbox == path {
+    } else if conversion.paths.has(path) {
       fail MailboxChanged {}
     }
   }
