@@ -83,6 +83,19 @@ fn Run.warn_of_lost_keywords(edit self, mail: [Mail]) {
 
 // Puts a batch's files in place, and then saves the progress past it.
 fn Run.commit(edit self, index: Size, batch: Batch, in_place: Set<Size>) {
+  // Each of the batch's messages is in place first, and the progress moves by just this batch.
+  claim before Maildir.save_progress {
+    any Maildir.deliver(_, files) returned _ {
+      has_each_missing((old @progress).conversions[index], batch.mail, in_place, files)
+    }
+  }
+
+  claim before Maildir.save_progress(_, saved) {
+    saved.conversions[index].offset == batch.end
+      and saved.conversions[index].count
+        == (old @progress).conversions[index].count + batch.mail.size
+  }
+
   edit conversion = @progress.conversions[index]
   files = missing_files(conversion, batch.mail, in_place)
   @target.deliver(files)
@@ -95,6 +108,11 @@ fn Run.commit(edit self, index: Size, batch: Batch, in_place: Set<Size>) {
 
 // Returns the files for a conversion's next messages, apart from those that are already in place.
 fn missing_files(conversion: Conversion, mail: [Mail], in_place: Set<Size>) -> List<MessageFile> {
+  claim has_each_missing(conversion, mail, in_place, result)
+  claim every file in result {
+    conversion.stamp.count_in(file.name) is some(count) and not in_place.has(count)
+  }
+
   var files = List<MessageFile>()
   for i, one in mail {
     count = conversion.count + i + 1
@@ -102,6 +120,21 @@ fn missing_files(conversion: Conversion, mail: [Mail], in_place: Set<Size>) -> L
   }
 
   files
+}
+
+// Whether each message is either in place or among the files, with its own name and its own bytes.
+spec fn has_each_missing(
+  conversion: Conversion,
+  mail: [Mail],
+  in_place: Set<Size>,
+  files: [MessageFile],
+) -> Bool {
+  every i in 0..mail.size {
+    count = conversion.count + i + 1
+    in_place.has(count) or any file in files {
+      conversion.stamp.count_in(file.name) == some(count) and file.bytes == mail[i].bytes
+    }
+  }
 }
 
 fn file_for(stamp: Stamp, count: Size, mail: Mail) -> MessageFile {

@@ -60,6 +60,13 @@ pub fn Maildir.remove_drafts(self, stamp: Stamp) {
 // The files share their syncs, which take most of the time. Even with no files, this makes the
 // names that an interrupted run left in new and cur durable.
 pub fn Maildir.deliver(self, files: [MessageFile]) {
+  claim never uses files except [
+    Maildir.write_draft,
+    io.Folder.sync_all,
+    io.Folder.rename_new,
+    io.Folder.sync,
+  ]
+
   // A file is synced after it's written, and before it's moved.
   claim before io.Folder.rename_new(_, from) {
     any io.Folder.sync_all(_, paths) returned _ { paths.has(from) }
@@ -93,6 +100,7 @@ pub fn Maildir.deliver(self, files: [MessageFile]) {
 }
 
 fn Maildir.write_draft(self, file: MessageFile) {
+  claim if succeeds { io.Folder.create_new(path: file.draft_path()) returned _ }
   claim if succeeds { io.File.add(data: file.bytes) returned _ }
 
   draft = @root.create_new(file.draft_path(), replacing: none)

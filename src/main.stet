@@ -8,6 +8,15 @@ import ./mailbox { BatchLimits }
 import ./maildir
 import ./progress
 
+// A message can only reach new or cur by way of `deliver`, which never replaces a file.
+claim never uses files except [
+  files.read,
+  maildir.Maildir.open,
+  maildir.Maildir.deliver,
+  maildir.Maildir.remove_drafts,
+  maildir.Maildir.save_progress,
+]
+
 const changed_advice = "it has changed since its conversion began, so carrying on could lose or "
   + "repeat mail; convert it into a new maildir"
 
