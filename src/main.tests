@@ -21,9 +21,12 @@ fn paths_in(folder: Str) -> List<Text> {
 }
 
 // Returns the files in new and cur, in the order of their names.
+fn message_paths() -> List<Text> {
+  (paths_in("new") + paths_in("cur")).sorted_by(path => path["out/new/".size..])
+}
+
 fn stored() -> List<Stored> {
-  paths = (paths_in("new") + paths_in("cur")).sorted_by(path => path[8..])
-  paths.map(path => {
+  message_paths().map(path => {
     letters = path.cut_text(":2,").1 else panic("{path} has no info suffix")
     Stored { folder: path[4..7], letters, text: read_file(path) else panic("{path} is listed") }
   })
@@ -243,5 +246,41 @@ test "matches a simple model" (messages: List<Drawn>, is_crlf: Bool) with scenar
   with_mailbox(contents, () => {
     expect run_command("in out").exit_code == 0
     expect stored() == messages.map(message => message.expected(ending))
+  })
+}
+
+test "a damaged mailbox is converted or refused, just as it's read whole" (
+  position: u16,
+  new_byte: u8?,
+) with scenarios {
+  var contents = copy (sample + mbox_of(["Content-Length: 8\n\n>From a\n"])).bytes
+  index = Int(position) % contents.size
+  if new_byte is some(byte) { contents[index] = byte } else { contents.truncate(index) }
+
+  with_mailbox(contents, () => {
+    exit_code = run_command("in out").exit_code
+    var messages = mbox.parse(contents) catch _ {
+      expect exit_code == 1
+      return
+    }
+
+    if messages.first() is some(top) and top.is_folder_data() { _ = messages.remove(0) }
+    for edit message in messages { _ = message.take_flags() }
+    expect exit_code == 0
+    expect message_paths().filter_map(path => scenarios.read_file_bytes(path))
+      == messages.map(message => message.bytes)
+  })
+}
+
+// Beyond 32 files, a batch is synced in another way.
+test "a large batch survives any failure too" with scenarios {
+  set_time_limit(120s)
+  texts = List.filled_by(40, i => "Subject: {i}\n")
+  contents = mbox_of(texts.map(text => text[..]))
+  scenarios.run(main, autostart: false, files: [("in", contents)], () => {
+    simulate(() => { _ = run_command("in out") })
+    expect run_command("in out").exit_code == 0
+    power_loss()
+    expect stored().map(file => file.text) == texts
   })
 }
