@@ -138,6 +138,9 @@ spec fn has_each_missing(
 }
 
 fn file_for(stamp: Stamp, count: Size, mail: Mail) -> MessageFile {
+  claim stamp.count_in(result.name) == some(count) and result.bytes == mail.bytes
+
+  proof names.count_reads_back(stamp, count, mail.flags)
   name = stamp.file_name(count, mail.flags)
   MessageFile {
     folder: names.folder_for(mail.flags),
