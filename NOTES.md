@@ -8,6 +8,13 @@
   marks it, so further down it's converted as mail.
 - **Do names in new get an info suffix?** The spec says that each name has one, so they end in `:2,`,
   though delivery programs leave it off there.
+- **Whose process id is in a resumed run's names?** That of the run which began the conversion, so
+  that each message has only one possible name.
+- **What if a file leaves the maildir between an interruption and the next run?** If it's among the
+  last batch, which the progress doesn't cover yet, it's written again. That can't be told from a file
+  that never arrived, and repeating mail is safer than losing it. Reading or flagging it is harmless.
+- **Should keywords be kept?** A maildir has no standard place for them, so all but `$Forwarded` are
+  left out, with one warning in each run.
 
 ## Rules that must always hold
 1. Every message except folder data ends up in exactly one file, however often the conversion is
@@ -19,3 +26,20 @@
 5. The saved progress never points past a message whose file isn't in place.
 6. No two files get the same name, and mail that's already in the maildir is never replaced.
 7. My mailbox is never changed.
+
+## Other rules
+- The flag fields are Status, X-Status, X-Keywords, X-UID, X-IMAPbase, Content-Length and X-Mozilla-*.
+- A message goes in new if it has no flag letter and isn't marked as old, and otherwise in cur.
+- Messages that are marked as deleted, and identical messages, are all converted.
+- A Content-Length field that ends exactly at a separator line is trusted, as mutt and Dovecot
+  require, and that body's `>From ` lines are left alone.
+- A file's modification time is the date on its separator line, if that has one.
+- New files and folders are private to the user.
+- The mailbox has to be a regular file. It isn't locked, and a run stops if it changes meanwhile.
+- Progress is saved after every 1,000 messages or 16 MiB. Each run first reads the whole mailbox, to
+  recognize it.
+- A mailbox is known by its contents. A moved or copied one carries on, and mail that's added at its
+  end is converted by the next run. Any other change at a path where it has been seen is refused.
+  Changed contents at a new path count as another mailbox.
+- Several mailboxes can go into one maildir. Runs on the same maildir wait for each other.
+- Damaged progress stops the run, and is never replaced.
