@@ -96,6 +96,14 @@ fn Run.commit(edit self, index: Size, batch: Batch, in_place: Set<Size>) {
         == (old @progress).conversions[index].count + batch.mail.size
   }
 
+  // A message that was found in place isn't written again.
+  claim before Maildir.deliver(_, files) {
+    every file in files {
+      (old @progress).conversions[index].stamp.count_in(file.name) is some(count)
+        and not in_place.has(count)
+    }
+  }
+
   edit conversion = @progress.conversions[index]
   files = missing_files(conversion, batch.mail, in_place)
   @target.deliver(files)
@@ -132,13 +140,16 @@ spec fn has_each_missing(
   every i in 0..mail.size {
     count = conversion.count + i + 1
     in_place.has(count) or any file in files {
-      conversion.stamp.count_in(file.name) == some(count) and file.bytes == mail[i].bytes
+      conversion.stamp.count_in(file.name) == some(count)
+        and file.bytes == mail[i].bytes
+        and file.folder is "new" | "cur"
     }
   }
 }
 
 fn file_for(stamp: Stamp, count: Size, mail: Mail) -> MessageFile {
   claim stamp.count_in(result.name) == some(count) and result.bytes == mail.bytes
+  claim result.folder is "new" | "cur"
 
   proof names.count_reads_back(stamp, count, mail.flags)
   name = stamp.file_name(count, mail.flags)

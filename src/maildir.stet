@@ -102,6 +102,7 @@ pub fn Maildir.deliver(self, files: [MessageFile]) {
 fn Maildir.write_draft(self, file: MessageFile) {
   claim if succeeds { io.Folder.create_new(path: file.draft_path()) returned _ }
   claim if succeeds { io.File.add(data: file.bytes) returned _ }
+  claim io.File.add.calls.size <= 1
 
   draft = @root.create_new(file.draft_path(), replacing: none)
   draft.add(file.bytes)
