@@ -1,20 +1,7 @@
 # Notes
 
 ## Open questions
-- **Is `>From ` part of a message's bytes?** An mbox adds a `>` to body lines that begin with
-  `From `. We take that as the mailbox's packaging, like the separator line, and undo it (mboxrd).
-  A mailbox that didn't quote lines which already had a `>` (mboxo) loses one from those.
-- **Is folder data skipped when it isn't at the top?** No. Any sender can add the `X-IMAP` field that
-  marks it, so further down it's converted as mail.
-- **Do names in new get an info suffix?** The spec says that each name has one, so they end in `:2,`,
-  though delivery programs leave it off there.
-- **Whose process id is in a resumed run's names?** That of the run which began the conversion, so
-  that each message has only one possible name.
-- **What if a file leaves the maildir between an interruption and the next run?** If it's among the
-  last batch, which the progress doesn't cover yet, it's written again. That can't be told from a file
-  that never arrived, and repeating mail is safer than losing it. Reading or flagging it is harmless.
-- **Should keywords be kept?** A maildir has no standard place for them, so all but `$Forwarded` are
-  left out, with one warning in each run.
+None.
 
 ## Rules that must always hold
 1. Every message except folder data ends up in exactly one file, however often the conversion is
@@ -28,9 +15,18 @@
 7. My mailbox is never changed.
 
 ## Other rules
-- The flag fields are Status, X-Status, X-Keywords, X-UID, X-IMAPbase, Content-Length and X-Mozilla-*.
+- The flag fields, which are removed, are Status, X-Status, X-Keywords, X-UID, X-IMAPbase,
+  Content-Length, X-Mozilla-Status, X-Mozilla-Status2 and X-Mozilla-Keys.
+- Keywords other than `$Forwarded` are left out, with one warning in each run.
+- Folder data is skipped only at the top of the mailbox. Any sender can add the `X-IMAP` field that
+  marks it, so further down it's converted as mail.
 - A message goes in new if it has no flag letter and isn't marked as old, and otherwise in cur.
+- Names in new have an info suffix too, and so end in `:2,`.
+- A resumed run's names have the process id of the run that began the conversion.
 - Messages that are marked as deleted, and identical messages, are all converted.
+- The `>` that an mbox adds to lines that begin with `From ` isn't part of a message's bytes, and is
+  taken off (mboxrd). A mailbox that didn't quote lines which already had a `>` (mboxo) loses one
+  from those.
 - A Content-Length field that ends exactly at a separator line is trusted, as mutt and Dovecot
   require, and that body's `>From ` lines are left alone.
 - A file's modification time is the date on its separator line, if that has one.
@@ -38,6 +34,8 @@
 - The mailbox has to be a regular file. It isn't locked, and a run stops if it changes meanwhile.
 - Progress is saved after every 1,000 messages or 16 MiB. Each run first reads the whole mailbox, to
   recognize it.
+- A file of an interrupted run's last batch, which the progress doesn't cover yet, is written again
+  if it leaves the maildir before the next run. Reading or flagging it is harmless.
 - A mailbox is known by its contents. A moved or copied one carries on, and mail that's added at its
   end is converted by the next run. Any other change at a path where it has been seen is refused.
   Changed contents at a new path count as another mailbox.

@@ -28,6 +28,12 @@ test "flag fields are taken from the header alone" {
   ]
 }
 
+test "only three of Thunderbird's fields are flag fields" {
+  removed = "X-Mozilla-Status: 0001\nX-Mozilla-Status2: 00000000\nX-Mozilla-Keys: $label1\n"
+  kept = "X-Mozilla-Draft-Info: internal/draft; vcard=0\nX-Mozilla-News-Host: news.example\n"
+  expect texts_in(mbox_of([removed + kept])) == [kept]
+}
+
 test "folder data is skipped at the top, and is mail anywhere else" {
   expect texts_in(mbox_of([folder_data, "To: b\n"])) == ["To: b\n"]
   expect texts_in(mbox_of([folder_data, folder_data])) == [folder_data]
