@@ -82,6 +82,69 @@ test "there's one warning about keywords that are left out" with scenarios {
   })
 }
 
+// A message as Thunderbird stores it. `rest` is what's left without these two fields.
+fn from_thunderbird(status: Str, rest: Str, status2: Str = "00000000") -> Text {
+  "From - Mon Mar 04 10:00:00 2019\nX-Mozilla-Status: {status}\nX-Mozilla-Status2: {status2}\n{rest}\n"
+}
+
+test "mail that was forwarded in Thunderbird has P" with scenarios {
+  (status, letters) = each(
+    ("1001", "PS"),
+    ("1000", "P"),
+    ("1007", "FPRS"),
+    ("100f", "FPRST"),
+    ("0001", "S"),
+    ("2001", "S"),
+  )
+
+  text = "Subject: a\n\nb\n"
+  with_mailbox(from_thunderbird(status, text), () => {
+    expect run_command("in out") == CommandResult { stdout: "1 message written\n" }
+    expect run_command("in out") == CommandResult { stdout: "0 messages written\n" }
+    expect stored() == [Stored { folder: "cur", letters, text }]
+  })
+}
+
+test "the forwarded bit and the keyword together give one P" with scenarios {
+  text = "Subject: both\n\nb\n"
+  with_mailbox(from_thunderbird("1001", "X-Mozilla-Keys: $Forwarded $label1\n{text}"), () => {
+    expect run_command("in out") == CommandResult {
+      stdout: "1 message written\n",
+      stderr: "mbox2maildir: keywords such as \"$label1\" have no maildir flag, and are left out\n",
+    }
+
+    expect stored() == [Stored { folder: "cur", letters: "PS", text }]
+  })
+}
+
+test "the second status field, a line in the body and a value that isn't a number give no P"
+    with scenarios {
+  texts = [
+    "Subject: second field\n\nb\n",
+    "Subject: body\n\nX-Mozilla-Status: 1000\n",
+    "Subject: no number\n\nb\n",
+  ]
+
+  contents = from_thunderbird("0000", texts[0], status2: "00001000")
+    + from_thunderbird("0000", texts[1])
+    + from_thunderbird("zzzz", texts[2])
+  with_mailbox(contents, () => {
+    expect run_command("in out") == CommandResult { stdout: "3 messages written\n" }
+    expect stored() == texts.map(text => Stored { folder: "new", letters: "", text })
+  })
+}
+
+test "the forwarded bit is read in either case, folded or not, and with CR LF" with scenarios {
+  separator = "From - Mon Mar 04 10:00:00 2019\r\n"
+  texts = ["Subject: lower\r\n\r\nb\r\n", "Subject: folded\r\n\r\nb\r\n"]
+  contents = "{separator}x-mozilla-status:1001\r\n{texts[0]}\r\n"
+    + "{separator}X-Mozilla-Status:\r\n 1001\r\n{texts[1]}\r\n"
+  with_mailbox(contents, () => {
+    expect run_command("in out") == CommandResult { stdout: "2 messages written\n" }
+    expect stored() == texts.map(text => Stored { folder: "cur", letters: "PS", text })
+  })
+}
+
 test "mistakes are reported" with scenarios {
   with_mailbox(sample, () => {
     write_file("letter", "Dear Ann\n")
