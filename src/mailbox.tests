@@ -1,6 +1,7 @@
 import io
 import system { FakeDisk }
 import extra/mbox
+import ./names
 import ./samples { folder_data, mbox_of, separator }
 
 with Fs, Disk, FileInfo, FileControl = FakeDisk.new()
@@ -26,6 +27,37 @@ test "flag fields are taken from the header alone" {
       received_at: Moment.from_seconds(1577934245),
     },
   ]
+}
+
+fn letters_in(messages: [Text]) -> List<Text> {
+  batches = batches_of(mbox_of(messages.map(message => message[..])))
+  batches.flat_map(batch => batch.mail.map(mail => names.flag_letters(mail.flags)))
+}
+
+test "every Thunderbird status gives just its own letters" {
+  statuses = List.filled_by(0x10000, status => status)
+  found = letters_in(statuses.map(status => "X-Mozilla-Status: {status.hex(4)}\n"))
+  bits = [(0x4, "F"), (0x1000, "P"), (0x2, "R"), (0x1, "S"), (0x8, "T")]
+  for status in statuses {
+    letters = bits.filter(((bit, _)) => (status & bit) != 0).map(((_, letter)) => letter).join("")
+    expect (status, found[status]) == (status, letters)
+  }
+}
+
+test "however a status is written, all of its flags are read or none are" {
+  before = each("", "\u{feff}", "To: a\n", "To: a\njunk\n", "junk\n", ">From a\n", "\n", " ")
+  name = each("X-Mozilla-Status", "x-MOZILLA-status \t", "X-Mozilla-Status2")
+  gaps = ["", " ", "\t", "\r", "\n", "\r\n ", "\u{c}", "0", "1", "+", "0x", ",", "\n 0"]
+  var messages = List<Text>()
+  for after in ["", "To: b\n\nb\n", "X-Mozilla-Status: 0\n", "X-Mozilla-Status: 100F\n"] {
+    for left in gaps {
+      for right in gaps { messages.push("{before}{name}:{left}100f{right}\n{after}") }
+    }
+  }
+
+  for index, letters in letters_in(messages) {
+    expect (messages[index], letters) is (_, "" | "FPRST")
+  }
 }
 
 test "only three of Thunderbird's fields are flag fields" {

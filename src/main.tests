@@ -268,19 +268,59 @@ table Line  | text: Str                           | quoted: Str {
   plain     | "Hello"                             | "Hello"
   empty     | ""                                  | ""
   status    | "Status: RO"                        | "Status: RO"
+  mozilla   | "X-Mozilla-Status: 100f"            | "X-Mozilla-Status: 100f"
   separator | "From a@b Thu Jan  2 03:04:05 2020" | ">From a@b Thu Jan  2 03:04:05 2020"
   reply     | ">From me"                          | ">>From me"
   foreign   | "caf\u{e9}\0"                       | "caf\u{e9}\0"
 }
 
-data Drawn { flags: List<Flag>, body: List<Line> }
+// The bits of X-Mozilla-Status, as Thunderbird defines them, and the maildir's letter for each.
+table Bit         | value: Int | letter: Str {
+  seen            | 0x0001     | "S"
+  replied         | 0x0002     | "R"
+  starred         | 0x0004     | "F"
+  expunged        | 0x0008     | "T"
+  has_re          | 0x0010     | ""
+  elided          | 0x0020     | ""
+  feed            | 0x0040     | ""
+  offline         | 0x0080     | ""
+  watched         | 0x0100     | ""
+  authenticated   | 0x0200     | ""
+  partial         | 0x0400     | ""
+  queued          | 0x0800     | ""
+  forwarded       | 0x1000     | "P"
+  priority_low    | 0x2000     | ""
+  priority_middle | 0x4000     | ""
+  priority_high   | 0x8000     | ""
+}
+
+fn hex_of(bits: [Bit]) -> Text { Set.of(bits).keys().sum(bit => bit.value).hex(4) }
+
+// Header fields that hold keywords, and the maildir's letter for each.
+table Keywords | field: Str                           | letter: Str {
+  dovecot      | "X-Keywords: $Forwarded"             | "P"
+  thunderbird  | "X-Mozilla-Keys: $label1 $forwarded" | "P"
+  other        | "X-Mozilla-Keys: $label1"            | ""
+}
+
+data Drawn {
+  flags: List<Flag>,
+  status: List<Bit>?,
+  status2: List<Bit>?,
+  keywords: Keywords?,
+  body: List<Line>,
+}
 
 fn Drawn.fields(self, ending: Str) -> Text {
-  @flags.map(flag => "{flag.field}: {Char(flag.letter)}{ending}").join("")
+  var fields = @flags.map(flag => "{flag.field}: {Char(flag.letter)}")
+  if @status is some(bits) { fields.push("X-Mozilla-Status: {hex_of(bits)}") }
+  if @status2 is some(bits) { fields.push("X-Mozilla-Status2: 0000{hex_of(bits)}") }
+  if @keywords is some(keywords) { fields.push(keywords.field) }
+  fields.map(field => "{field}{ending}").join("")
 }
 
 fn Drawn.expected(self, ending: Str) -> Stored {
-  letters = @flags.filter_map(flag => match flag {
+  var letters = @flags.filter_map(flag => match flag {
     :seen => some("S")
     :answered => some("R")
     :flagged => some("F")
@@ -289,8 +329,12 @@ fn Drawn.expected(self, ending: Str) -> Stored {
     :old => none
   })
 
+  if @status is some(bits) { letters.extend(bits.map(bit => bit.letter)) }
+  if @keywords is some(keywords) { letters.push(keywords.letter) }
+  letters.retain(letter => not letter.is_empty())
+
   Stored {
-    folder: if @flags.is_empty() { "new" } else { "cur" },
+    folder: if @flags.is_empty() and letters.is_empty() { "new" } else { "cur" },
     letters: Set.of(letters).keys().sorted().join(""),
     text: "To: b{ending}{ending}" + @body.map(line => "{line.text}{ending}").join(""),
   }
