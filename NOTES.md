@@ -13,10 +13,15 @@ None.
 5. The saved progress never points past a message whose file isn't in place.
 6. No two files get the same name, and mail that's already in the maildir is never replaced.
 7. My mailbox is never changed.
+8. A message has P exactly when its header has the bit 1000 (hexadecimal) in X-Mozilla-Status, or the
+   keyword `$Forwarded`.
 
 ## Other rules
 - The flag fields, which are removed, are Status, X-Status, X-Keywords, X-UID, X-IMAPbase,
   Content-Length, X-Mozilla-Status, X-Mozilla-Status2 and X-Mozilla-Keys.
+- X-Mozilla-Status is read in the same way for all of its flags: in either case, folded or not, and
+  with either line ending. A value that isn't a hexadecimal number up to ffff gives none. If the
+  field is repeated, the flags of each count.
 - Keywords other than `$Forwarded` are left out, with one warning in each run.
 - Folder data is skipped only at the top of the mailbox. Any sender can add the `X-IMAP` field that
   marks it, so further down it's converted as mail.

@@ -3,6 +3,8 @@ import file_details
 import io
 import xxh
 import extra/mbox
+import extra/mime
+import ./names
 
 // A message as it's to be stored, without its flag fields.
 pub data Mail { bytes: List<u8>, flags: mbox.Flags, received_at: Moment? = none }
@@ -95,7 +97,25 @@ fn Batches.next_mail(edit self) -> Mail? {
     // Further down, the field that marks folder data can only have come from a sender.
     if is_at_top and message.is_folder_data() { continue }
 
-    flags = message.take_flags()
+    flags = take_flags(edit message)
     return Mail { bytes: take message.bytes, flags, received_at: message.received_at }
   }
+}
+
+// Removes a message's flag fields, and returns their flags. extra/mbox doesn't report Thunderbird's
+// forwarded bit, so that's read first, and becomes the keyword that means the same.
+fn take_flags(edit message: mbox.Message) -> mbox.Flags {
+  is_forwarded = mime.Headers.parse(message.bytes).fields().any(field => has_forwarded_bit(field))
+  var flags = message.take_flags()
+  if is_forwarded { _ = flags.keywords.push_unique(names.forwarded_keyword) }
+  flags
+}
+
+const blanks = ascii_set(" \t\r\n")
+
+// This accepts just the values that extra/mbox reads the field's other bits from.
+fn has_forwarded_bit(field: mime.Field) -> Bool {
+  field.name.equals_no_case_ascii("X-Mozilla-Status")
+    and field.value.trim_chars(blanks).parse_digits_max(16, 0xffff) is some(status)
+    and (status & 0x1000) != 0
 }

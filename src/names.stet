@@ -2,7 +2,9 @@
 import extra/mbox { Flags }
 
 // This is the only keyword that a maildir has a letter for.
-pub fn is_forwarded(keyword: Str) -> Bool { keyword.equals_no_case_ascii("$Forwarded") }
+pub const forwarded_keyword = "$Forwarded"
+
+pub fn is_forwarded(keyword: Str) -> Bool { keyword.equals_no_case_ascii(forwarded_keyword) }
 
 // Returns the maildir's letters for these flags. `old` has none, since it only picks the folder.
 pub fn flag_letters(flags: Flags) -> Text {
