@@ -76,6 +76,27 @@ test "a file that a mail program has moved since the interruption isn't written 
   expect io.list_names("out/new").size == 3 and io.list_names("out/cur").size == 2
 }
 
+test "files that an earlier run named without their P keep their names" {
+  statuses = ["1000", "1001", "1001"]
+  forwarded = statuses.map(status => "X-Mozilla-Status: {status}\nTo: a\n")
+  io.save("in", mbox_of(forwarded.map(message => message[..])))
+  FileControl.rename_new_in.answer_next(:failed(:full))
+  expect convert("in", "out", BatchLimits {}) fails io.Error { reason: :full, .. }
+
+  // That run was interrupted with two files in place, and the third still in tmp.
+  [first, second, third] = io.list_names("out/tmp") else panic("there are three messages")
+  unread = first.replace(":2,P", ":2,")
+  seen = second.replace(":2,PS", ":2,S")
+  io.rename("out/tmp/{first}", "out/new/{unread}")
+  io.rename("out/tmp/{second}", "out/cur/{seen}")
+  io.rename("out/tmp/{third}", "out/tmp/{third.replace(":2,PS", ":2,S")}")
+
+  expect convert("in", "out", BatchLimits {}) == 1
+  expect io.list_names("out/new") == [unread]
+  expect io.list_names("out/cur") == [seen, third] and third.ends_with(":2,PS")
+  expect io.list_names("out/tmp") == []
+}
+
 test "a change to a message that's in place, but past the saved progress, is noticed" {
   io.save("in", contents)
   FileControl.rename_new_in.answer_next(:failed(:full))

@@ -16,7 +16,12 @@ COMMAND = [os.environ["PROGRAM"], "in", "out"]
 MESSAGES = int(sys.argv[1]) if len(sys.argv) > 1 else 20_000
 SEPARATOR = b"From ann@example.org Thu Jan  2 03:04:05 2020\n"
 LINE = b"x" * 75 + b"\n"
-FLAGS = [(b"", ""), (b"Status: RO\n", "S"), (b"X-Status: TAF\nStatus: R\n", "DFRS")]
+FLAGS = [
+    (b"", ""),
+    (b"Status: RO\n", "S"),
+    (b"X-Status: TAF\nStatus: R\n", "DFRS"),
+    (b"X-Mozilla-Status: 1001\n", "PS"),
+]
 rng = random.Random(1)
 
 
