@@ -19,6 +19,8 @@ None.
 ## Other rules
 - The flag fields, which are removed, are Status, X-Status, X-Keywords, X-UID, X-IMAPbase,
   Content-Length, X-Mozilla-Status, X-Mozilla-Status2 and X-Mozilla-Keys.
+- A field is one line and the indented lines after it. A line that's neither a field nor indented is
+  never removed, and gives no flags. It begins the body, unless the header goes on properly after it.
 - X-Mozilla-Status is read in the same way for all of its flags: in either case, folded or not, and
   with either line ending. A value that isn't a hexadecimal number up to ffff gives none. If the
   field is repeated, the flags of each count.

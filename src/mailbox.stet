@@ -4,6 +4,7 @@ import io
 import xxh
 import extra/mbox
 import extra/mime
+import ./flag_fields
 import ./names
 
 // A message as it's to be stored, without its flag fields.
@@ -105,8 +106,9 @@ fn Batches.next_mail(edit self) -> Mail? {
 // Removes a message's flag fields, and returns their flags. extra/mbox doesn't report Thunderbird's
 // forwarded bit, so that's read first, and becomes the keyword that means the same.
 fn take_flags(edit message: mbox.Message) -> mbox.Flags {
-  is_forwarded = mime.Headers.parse(message.bytes).fields().any(field => has_forwarded_bit(field))
-  var flags = message.take_flags()
+  var fields = mbox.Message { bytes: flag_fields.take_from(edit message.bytes) }
+  is_forwarded = mime.Headers.parse(fields.bytes).fields().any(field => has_forwarded_bit(field))
+  var flags = fields.take_flags()
   if is_forwarded { _ = flags.keywords.push_unique(names.forwarded_keyword) }
   flags
 }

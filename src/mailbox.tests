@@ -1,12 +1,17 @@
 import io
 import system { FakeDisk }
 import extra/mbox
+import ./model
 import ./names
 import ./samples { folder_data, mbox_of, separator }
 
 with Fs, Disk, FileInfo, FileControl = FakeDisk.new()
 
-fn batches_of(contents: Str, start: Size = 0, limits: BatchLimits = BatchLimits {}) -> List<Batch> {
+fn batches_of(
+  contents: [u8],
+  start: Size = 0,
+  limits: BatchLimits = BatchLimits {},
+) -> List<Batch> {
   io.save("in", contents)
   mailbox = Mailbox.open("in")
   var batches = mailbox.batches(start, mailbox.size(), limits), found = List<Batch>()
@@ -64,6 +69,88 @@ test "only three of Thunderbird's fields are flag fields" {
   removed = "X-Mozilla-Status: 0001\nX-Mozilla-Status2: 00000000\nX-Mozilla-Keys: $label1\n"
   kept = "X-Mozilla-Draft-Info: internal/draft; vcard=0\nX-Mozilla-News-Host: news.example\n"
   expect texts_in(mbox_of([removed + kept])) == [kept]
+}
+
+test "a line that isn't a field is kept when a flag field is before it, and gives no flags" {
+  (field, letters) = each(("Status: O", ""), ("X-Status: A", "R"), ("X-Mozilla-Status: 1001", "PS"))
+  stray = each("Dear Ruth, From Tom", "Caf\u{e9}: open", "a=b")
+  rest = each("To: b\n\nb\n", "Content-Type: text/plain\nb\n", "\nb\n")
+  message = "{field}\n{stray}\n{rest}"
+  expect texts_in(mbox_of([message])) == ["{stray}\n{rest}"]
+  expect letters_in([message]) == [letters]
+}
+
+test "a separator line that was quoted after Thunderbird's fields is kept" {
+  expect texts_in(mbox_of(["X-Mozilla-Keys:    \n>{separator}To: b\n\nb\n"]))
+    == ["{separator}To: b\n\nb\n"]
+}
+
+test "a line that isn't a field begins the body, unless the header goes on properly" {
+  expect texts_in(mbox_of(["To: b\njunk\nStatus: R\n\nb\n"])) == ["To: b\njunk\n\nb\n"]
+
+  text = each("To: b\nDear Ann\nStatus: Ready\nBye\n\nb\n", "Dear Ann\nStatus: Ready\n\nb\n")
+  expect texts_in(mbox_of([text])) == [text]
+  expect letters_in([text]) == [""]
+}
+
+// Lines that a header could have, and the letters that each gives if it's removed.
+table HeaderLine | text: Str                | letters: Str {
+  field          | "To: Rob;"               | ""
+  content        | "Content-Type: a/b"      | ""
+  near_miss      | "X-Status-Code: D"       | ""
+  status         | "status : R"             | "S"
+  x_status       | "X-Status:A"             | "R"
+  thunderbird    | "X-Mozilla-Keys: x"      | ""
+  forwarded      | "X-Keywords: $Forwarded" | "P"
+  indented       | "\tStatus: o"            | ""
+  stray          | "Dear Fred"              | ""
+  parameter      | "a=T"                    | ""
+  empty          | ""                       | ""
+}
+
+// Returns what a message could be left with, and its letters, for each place that its header could
+// end.
+fn outcomes_of(message: Str) -> List<(Text, Text)> {
+  model.header_sizes(message).map(size => {
+    present = HeaderLine.all.filter(line => message[..size].contains(line.text))
+    letters = present.map(line => line.letters).sorted().join("")
+    (model.without_flag_fields(message, size).utf8_lossy(), letters)
+  })
+}
+
+test "whatever lines a header has, it loses only flag fields, and they give its letters" {
+  ending = each("\n", "\r\n")
+  var messages: List<Text> = [each("", "\u{feff}")]
+  for _ in 0..4 {
+    messages = messages.flat_map(above => HeaderLine.all.map(line => "{above}{line.text}{ending}"))
+  }
+
+  for edit message in messages { message.add("{ending}X-UID: 1{ending}") }
+  contents = messages.map(message => "{separator}{message}{ending}").join("")
+  mail = batches_of(contents).flat_map(batch => batch.mail)
+  expect mail.size == messages.size
+  for i, message in messages {
+    outcome = (mail[i].bytes.utf8_lossy(), names.flag_letters(mail[i].flags))
+    expect outcomes_of(message).has(outcome)
+  }
+}
+
+test "whichever byte of a header is damaged, it loses only flag fields" {
+  header = "Status: RO\nTo: a,\n b\nX-Status: F\n A\nX-UID: 7\nCc: c\nX-IMAPbase: 1 2\n"
+    + "X-Keywords: a\nContent-Length: 999999\nX-Mozilla-Status: 1001\n"
+    + "X-Mozilla-Status2: 00000000\nX-Mozilla-Keys:  \nSubject: s\n\n"
+  damage: List<u8> = each([], [0], [0xff], [' '], ['\t'], ['\r'], ['\n'], [':'], [';'], ['x'])
+  messages = List.filled_by(header.size, at => {
+    concat([header[..at], damage, header[at + 1..], "\nStatus: b\n"])
+  })
+
+  contents = messages.flat_map(message => concat([separator, message, "\n"]))
+  mail = batches_of(contents).flat_map(batch => batch.mail)
+  expect mail.size == messages.size
+  for i, message in messages {
+    allowed = model.header_sizes(message).map(size => model.without_flag_fields(message, size))
+    expect allowed.has(mail[i].bytes)
+  }
 }
 
 test "folder data is skipped at the top, and is mail anywhere else" {

@@ -1,9 +1,11 @@
 // These tests run the command on a simulated machine, with the mailbox `in` and the maildir `out`.
 import sim
 import extra/mbox { Flag }
+import extra/mime
 import server/scenarios {
   CommandResult, main_host, power_loss, read_file, run_command, wait, write_file,
 }
+import ./model
 import ./samples { folder_data, mbox_of }
 
 // With batches this small, a few messages are enough to fill several.
@@ -372,10 +374,11 @@ test "a damaged mailbox is converted or refused, just as it's read whole" (
     }
 
     if messages.first() is some(top) and top.is_folder_data() { _ = messages.remove(0) }
-    for edit message in messages { _ = message.take_flags() }
     expect exit_code == 0
     expect message_paths().filter_map(path => scenarios.read_file_bytes(path))
-      == messages.map(message => message.bytes)
+      == messages.map(message => {
+        model.without_flag_fields(message.bytes, mime.Headers.parse(message.bytes).raw.size)
+      })
   })
 }
 

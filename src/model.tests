@@ -1,0 +1,67 @@
+// What a message should be left with, worked out a line at a time. This shares no code with the
+// program or with the packages that it uses.
+const removed_names = [
+  "status",
+  "x-status",
+  "x-keywords",
+  "x-uid",
+  "x-imapbase",
+  "content-length",
+  "x-mozilla-status",
+  "x-mozilla-status2",
+  "x-mozilla-keys",
+]
+
+// Each line keeps its ending. A byte-order mark counts as a line of its own.
+fn lines_of(message: [u8]) -> List<List<u8>> {
+  var lines = List<List<u8>>(), line = List<u8>()
+  for at, byte in message {
+    line.push(byte)
+    if byte == '\n' or message[..at + 1] == "\u{feff}".bytes { lines.push(line.take()) }
+  }
+
+  if not line.is_empty() { lines.push(line) }
+  lines
+}
+
+fn is_indented(line: [u8]) -> Bool { line[0] is ' ' | '\t' }
+
+// Returns the name, in lower case, of the field that a line begins.
+fn name_in(line: [u8]) -> Text? {
+  var name = copy line[..try line.find(':')]
+  while name.last() is some(' ' | '\t') { _ = name.pop() }
+  if name.is_empty() or name.any(byte => byte is not '!'..='~') { return none }
+  name.utf8_lossy().lower_ascii()
+}
+
+// Returns a message without the flag fields in its first `header_size` bytes.
+pub fn without_flag_fields(message: [u8], header_size: Size) -> List<u8> {
+  var kept = List<u8>(), is_removed = false
+  for line in lines_of(message[..header_size]) {
+    if not is_indented(line) {
+      is_removed = name_in(line) is some(name) and removed_names.any(removed => removed == name)
+    }
+
+    if not is_removed { kept.extend(line) }
+  }
+
+  kept + message[header_size..]
+}
+
+// Returns where a message's header could end. That's at the first empty line, and a well-formed
+// header has no other answer. Programs differ on whether an earlier line that's no field ends it.
+pub fn header_sizes(message: [u8]) -> List<Size> {
+  var sizes = List<Size>(), size: Size = 0, has_field = false
+  for line in lines_of(message) {
+    if line == "\n".bytes or line == "\r\n".bytes { break }
+    if name_in(line) is not none {
+      has_field = true
+    } else if not (has_field and is_indented(line)) {
+      sizes.push(size)
+    }
+
+    size += line.size
+  }
+
+  sizes + [size]
+}
