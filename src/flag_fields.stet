@@ -19,6 +19,16 @@ const indent = ascii_set(" \t")
 
 // Removes the flag fields from a message's header, and returns them.
 pub fn take_from(edit message: List<u8>) -> List<u8> {
+  // Every other byte stays, in order. Where the header ends is left to extra/mime.
+  claim {
+    end = mime.Headers.parse(old message).raw.size
+    start = if (old message)[..end].starts_with(byte_order_mark) { 3 } else { 0 }
+    header = (old message)[start..end]
+    message
+        == (old message)[..start] + bytes_where(header, header.size, false) + (old message)[end..]
+      and result == bytes_where(header, header.size, true)
+  }
+
   end = mime.Headers.parse(message).raw.size
   start = if message[..end].starts_with(byte_order_mark) { byte_order_mark.size } else { 0 }
   Parts { kept, flag_fields } = split(message[start..end])
@@ -30,11 +40,22 @@ data Parts { kept: List<u8> = [], flag_fields: List<u8> = [] }
 
 // An indented line goes wherever the line above it went.
 fn split(header: [u8]) -> Parts {
+  claim result.kept == bytes_where(header, header.size, false)
+  claim result.flag_fields == bytes_where(header, header.size, true)
+
   var parts = Parts {}, start = 0, is_in_flag_field = false
   while start < header.size {
+    invariant 0 <= start <= header.size
+    invariant start == 0 or start == header.size or header[start - 1] == '\n'
+    invariant is_in_flag_field == is_flag_byte(header, start - 1)
+    invariant parts.kept == bytes_where(header, start, false)
+    invariant parts.flag_fields == bytes_where(header, start, true)
+
     rest = header[start..]
     line = rest[..min(rest.find_or_end('\n') + 1, rest.size)]
-    if not indent.has(line[0]) { is_in_flag_field = begins_flag_field(line) }
+    if not indent.has(line[0]) { is_in_flag_field = begins_flag_field(rest) }
+    prove is_in_flag_field == is_flag_byte(header, start)
+    proof line_goes_whole(header, start, start + line.size)
     if is_in_flag_field { parts.flag_fields.extend(line) } else { parts.kept.extend(line) }
     start += line.size
   }
@@ -42,7 +63,52 @@ fn split(header: [u8]) -> Parts {
   parts
 }
 
-fn begins_flag_field(line: [u8]) -> Bool {
-  (name, some(_)) = line.cut(':') else return false
-  flag_names.any(flag_name => name.trim_end_chars(indent).equals_no_case_ascii(flag_name))
+fn begins_flag_field(rest: [u8]) -> Bool {
+  claim result == has_flag_name(rest)
+
+  flag_names.any(name => {
+    rest.first_items(name.size).equals_no_case_ascii(name)
+      and rest.get(rest.skip(name.size, indent)) == ':'
+  })
+}
+
+// Whether these bytes begin with a flag field's name, any blanks, and a colon.
+spec fn has_flag_name(rest: [u8]) -> Bool {
+  any name in flag_names {
+    name.size <= rest.size
+      and rest[..name.size].equals_no_case_ascii(name)
+      and any colon in name.size..rest.size {
+        rest[colon] == ':' and every i in name.size..colon { rest[i] is ' ' | '\t' }
+      }
+  }
+}
+
+// A byte is in a flag field if the nearest line that isn't indented begins with such a name.
+spec fn is_flag_byte(header: [u8], at: Int) -> Bool {
+  if not 0 <= at < header.size { return false }
+  if (at == 0 or header[at - 1] == '\n') and header[at] is not ' ' | '\t' {
+    has_flag_name(header[at..])
+  } else {
+    is_flag_byte(header, at - 1)
+  }
+}
+
+// The bytes before `end` that are in flag fields, or those that aren't.
+spec fn bytes_where(header: [u8], end: Int, is_flag: Bool) -> [u8] {
+  if not 0 < end <= header.size { return [] }
+  earlier = bytes_where(header, end - 1, is_flag)
+  if is_flag_byte(header, end - 1) == is_flag { earlier + [header[end - 1]] } else { earlier }
+}
+
+proof fn line_goes_whole(header: [u8], start: Int, end: Int) {
+  require 0 <= start < end <= header.size
+  require every i in start..end - 1 { header[i] != '\n' }
+
+  spec is_flag = is_flag_byte(header, start)
+  claim is_flag_byte(header, end - 1) == is_flag
+  claim bytes_where(header, end, is_flag)
+    == bytes_where(header, start, is_flag) + header[start..end]
+  claim bytes_where(header, end, not is_flag) == bytes_where(header, start, not is_flag)
+
+  if end > start + 1 { line_goes_whole(header, start, end - 1) }
 }
