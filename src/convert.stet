@@ -96,12 +96,10 @@ fn Run.commit(edit self, index: Size, batch: Batch, in_place: Set<Size>) {
         == (old @progress).conversions[index].count + batch.mail.size
   }
 
-  // A message that was found in place isn't written again.
+  // A message that was found in place isn't written again, and no other is written twice.
+  claim Maildir.deliver.calls.size <= 1
   claim before Maildir.deliver(_, files) {
-    every file in files {
-      (old @progress).conversions[index].stamp.count_in(file.name) is some(count)
-        and not in_place.has(count)
-    }
+    has_only_missing((old @progress).conversions[index], batch.mail, in_place, files)
   }
 
   edit conversion = @progress.conversions[index]
@@ -117,12 +115,12 @@ fn Run.commit(edit self, index: Size, batch: Batch, in_place: Set<Size>) {
 // Returns the files for a conversion's next messages, apart from those that are already in place.
 fn missing_files(conversion: Conversion, mail: [Mail], in_place: Set<Size>) -> List<MessageFile> {
   claim has_each_missing(conversion, mail, in_place, result)
-  claim every file in result {
-    conversion.stamp.count_in(file.name) is some(count) and not in_place.has(count)
-  }
+  claim has_only_missing(conversion, mail, in_place, result)
 
   var files = List<MessageFile>()
   for i, one in mail {
+    invariant has_only_missing(conversion, mail[..i], in_place, files)
+
     count = conversion.count + i + 1
     if not in_place.has(count) { files.push(file_for(conversion.stamp, count, one)) }
   }
@@ -130,7 +128,7 @@ fn missing_files(conversion: Conversion, mail: [Mail], in_place: Set<Size>) -> L
   files
 }
 
-// Whether each message is either in place or among the files, with its own name and its own bytes.
+// Whether each message is either in place or among the files.
 spec fn has_each_missing(
   conversion: Conversion,
   mail: [Mail],
@@ -139,18 +137,41 @@ spec fn has_each_missing(
 ) -> Bool {
   every i in 0..mail.size {
     count = conversion.count + i + 1
-    in_place.has(count) or any file in files {
-      conversion.stamp.count_in(file.name) == some(count)
-        and file.bytes == mail[i].bytes
-        and file.folder is "new" | "cur"
-    }
+    in_place.has(count) or any file in files { is_file_for(conversion.stamp, count, mail[i], file) }
   }
 }
 
-fn file_for(stamp: Stamp, count: Size, mail: Mail) -> MessageFile {
-  claim stamp.count_in(result.name) == some(count) and result.bytes == mail.bytes
-  claim result.folder is "new" | "cur"
+// Whether each file has the count of one of these messages that isn't in place, and no two have the
+// same one.
+spec fn has_only_missing(
+  conversion: Conversion,
+  mail: [Mail],
+  in_place: Set<Size>,
+  files: [MessageFile],
+) -> Bool {
+  every i in 0..files.size {
+    conversion.stamp.count_in(files[i].name) is some(count)
+      and conversion.count < count <= conversion.count + mail.size
+      and not in_place.has(count)
+      and every earlier in 0..i {
+        conversion.stamp.count_in(files[earlier].name) != some(count)
+      }
+  }
+}
 
+// Whether a file has this message's count, bytes and date, and the suffix and folder for its flags.
+spec fn is_file_for(stamp: Stamp, count: Int, mail: Mail, file: MessageFile) -> Bool {
+  stamp.count_in(file.name) == some(count)
+    and file.bytes == mail.bytes
+    and file.received_at == mail.received_at
+    and names.has_suffix_for(file.name, mail.flags)
+    and file.folder == if names.has_no_flags(mail.flags) { "new" } else { "cur" }
+}
+
+fn file_for(stamp: Stamp, count: Size, mail: Mail) -> MessageFile {
+  claim is_file_for(stamp, count, mail, result)
+
+  proof names.name_ends_in_its_flags(stamp, count, mail.flags)
   proof names.count_reads_back(stamp, count, mail.flags)
   name = stamp.file_name(count, mail.flags)
   MessageFile {

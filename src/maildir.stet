@@ -67,6 +67,13 @@ pub fn Maildir.deliver(self, files: [MessageFile]) {
     io.Folder.sync,
   ]
 
+  // A file only moves from tmp to its own folder, and keeps its name.
+  claim before io.Folder.rename_new(_, from, to) {
+    any file in files {
+      from == "tmp/{file.name}" and to == "{file.folder}/{file.name}"
+    }
+  }
+
   // A file is synced after it's written, and before it's moved.
   claim before io.Folder.rename_new(_, from) {
     any io.Folder.sync_all(_, paths) returned _ { paths.has(from) }

@@ -29,7 +29,13 @@ pub fn flag_letters(flags: Flags) -> Text {
 
 // Mail programs only look for flags in cur, so new is for messages that have none.
 pub fn folder_for(flags: Flags) -> Text {
+  claim result == if has_no_flags(flags) { "new" } else { "cur" }
+
   if flag_letters(flags).is_empty() and not flags.standard.has(:old) { "new" } else { "cur" }
+}
+
+pub spec fn has_no_flags(flags: Flags) -> Bool {
+  flags.standard.is_empty() and every keyword in flags.keywords { not is_forwarded(keyword) }
 }
 
 // What sets one conversion's names apart from all others: when and where it began. `nonce` is
@@ -67,5 +73,9 @@ pub proof fn names_differ(stamp: Stamp, a: Size, a_flags: Flags, b: Size, b_flag
 }
 
 pub proof fn name_ends_in_its_flags(stamp: Stamp, count: Size, flags: Flags) {
-  claim stamp.file_name(count, flags).ends_with(":2,{flag_letters(flags)}")
+  claim has_suffix_for(stamp.file_name(count, flags), flags)
+}
+
+pub spec fn has_suffix_for(name: Str, flags: Flags) -> Bool {
+  name.ends_with(":2,{flag_letters(flags)}")
 }
