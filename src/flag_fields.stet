@@ -19,14 +19,10 @@ const indent = ascii_set(" \t")
 
 // Removes the flag fields from a message's header, and returns them.
 pub fn take_from(edit message: List<u8>) -> List<u8> {
-  // Every other byte stays, in order. Where the header ends is left to extra/mime.
+  claim message == without(old message, mime.Headers.parse(old message).raw.size)
   claim {
-    end = mime.Headers.parse(old message).raw.size
-    start = if (old message)[..end].starts_with(byte_order_mark) { 3 } else { 0 }
-    header = (old message)[start..end]
-    message
-        == (old message)[..start] + bytes_where(header, header.size, false) + (old message)[end..]
-      and result == bytes_where(header, header.size, true)
+    header = header_of(old message, mime.Headers.parse(old message).raw.size)
+    result == bytes_where(header, header.size, true)
   }
 
   end = mime.Headers.parse(message).raw.size
@@ -34,6 +30,18 @@ pub fn take_from(edit message: List<u8>) -> List<u8> {
   Parts { kept, flag_fields } = split(message[start..end])
   message.replace_range(start, end, kept)
   flag_fields
+}
+
+// A message without the flag fields in its first `end` bytes. Every other byte stays, in order.
+pub spec fn without(message: [u8], end: Int) -> [u8] {
+  if not 0 <= end <= message.size { return message }
+  header = header_of(message, end)
+  message[..end - header.size] + bytes_where(header, header.size, false) + message[end..]
+}
+
+spec fn header_of(message: [u8], end: Int) -> [u8] {
+  if not 0 <= end <= message.size { return [] }
+  if message[..end].starts_with(byte_order_mark) { message[3..end] } else { message[..end] }
 }
 
 data Parts { kept: List<u8> = [], flag_fields: List<u8> = [] }

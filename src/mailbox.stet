@@ -63,6 +63,8 @@ pub type Batches {
 // Reads the bytes from `start`, where a message begins, up to `end`.
 pub fn Mailbox.batches(self, start: Size, end: Size, limits: BatchLimits) -> Batches {
   require start <= end
+  claim result.offset() == start
+  claim io.File.reader(at: start, max_bytes: end - start) returned _
 
   var parser = mbox.Reader.new()
 
@@ -77,40 +79,60 @@ fn Batches.offset(self) -> Size { @start + @parser.offset() }
 
 // Returns none at the end. A batch has no mail if there was only folder data or empty lines.
 pub fn Batches.next(edit self) -> Batch? {
+  // Each message that's read goes into the batch once, in order, unless it's the folder's data.
+  claim if succeeds and result is some(batch) {
+    batch.mail == mail_among(messages_read(), (old self).offset() == 0) and batch.end == @offset()
+  }
+
+  // Nothing is left behind at the end.
+  claim if succeeds and result is none {
+    messages_read().is_empty() and mbox.Reader.next returned none
+  }
+
+  claim if succeeds { Mailbox.fail_if_changed returned _ }
+
   first = @offset()
-  var mail = List<Mail>()
-  while @next_mail() is some(one) {
-    mail.push(one)
+  var mail = List<Mail>(), has_read_any = false
+  while @next_message() is some(message) {
+    invariant mail == mail_among(messages_read(), first == 0)
+    invariant has_read_any != messages_read().is_empty()
+
+    // Further down, the field that marks folder data can only have come from a sender.
+    is_at_top = first == 0 and not has_read_any
+    if not (is_at_top and message.is_folder_data()) { mail.push(to_mail(message)) }
+    has_read_any = true
     if mail.size >= @limits.messages or @offset() - first >= @limits.bytes { break }
   }
 
   @mailbox.fail_if_changed()
-  if @offset() == first { none } else { Batch { mail, end: @offset() } }
+  if has_read_any or @offset() != first { Batch { mail, end: @offset() } } else { none }
+}
+
+// The messages that the parser has returned during this call.
+spec fn messages_read() -> [mbox.Message] {
+  mbox.Reader.next.calls.filter_map(call => call.result else none)
+}
+
+spec fn mail_among(messages: [mbox.Message], is_at_top: Bool) -> [Mail] {
+  has_folder_data = is_at_top and messages.size > 0 and messages[0].is_folder_data()
+  messages[if has_folder_data { 1 } else { 0 }..].map(message => to_mail(message))
 }
 
 fn Batches.next_message(edit self) -> mbox.Message? { @parser.next(() => @input.next()) }
 
-fn Batches.next_mail(edit self) -> Mail? {
-  loop {
-    is_at_top = @offset() == 0
-    var message = try @next_message()
+// extra/mbox doesn't report Thunderbird's forwarded bit, so that's read here, and becomes the
+// keyword that means the same.
+fn to_mail(take message: mbox.Message) -> Mail {
+  claim result.bytes
+    == flag_fields.without(message.bytes, mime.Headers.parse(message.bytes).raw.size)
+  claim result.received_at == message.received_at
 
-    // Further down, the field that marks folder data can only have come from a sender.
-    if is_at_top and message.is_folder_data() { continue }
-
-    flags = take_flags(edit message)
-    return Mail { bytes: take message.bytes, flags, received_at: message.received_at }
-  }
-}
-
-// Removes a message's flag fields, and returns their flags. extra/mbox doesn't report Thunderbird's
-// forwarded bit, so that's read first, and becomes the keyword that means the same.
-fn take_flags(edit message: mbox.Message) -> mbox.Flags {
-  var fields = mbox.Message { bytes: flag_fields.take_from(edit message.bytes) }
+  var bytes = take message.bytes
+  var fields = mbox.Message { bytes: flag_fields.take_from(edit bytes) }
   is_forwarded = mime.Headers.parse(fields.bytes).fields().any(field => has_forwarded_bit(field))
   var flags = fields.take_flags()
   if is_forwarded { _ = flags.keywords.push_unique(names.forwarded_keyword) }
-  flags
+  Mail { bytes, flags, received_at: message.received_at }
 }
 
 const blanks = ascii_set(" \t\r\n")

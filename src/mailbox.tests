@@ -185,6 +185,21 @@ test "a batch ends at either limit, where the next message begins" {
   expect batches.map(batch => (batch.mail.size, batch.end)) == [(2, 2 * size), (1, 3 * size)]
 }
 
+test "whatever the limits, batches have each message once, and reading can resume after any" {
+  long = "To: e\n\n{"x".repeat(70_000)}\n"
+  texts: List<Text> = ["To: a\n", folder_data, "To: a\n", "", "To: d\n\n\n", long]
+  contents = each("", "\n\n", mbox_of([folder_data])) + mbox_of(texts.map(text => text[..]))
+  limits = BatchLimits { messages: each(1..=7), bytes: each(1, 100, 200, 16 << 20) }
+  var found = List<Text>()
+  batches = batches_of(contents, limits: limits)
+  for batch in batches {
+    found.extend(batch.mail.map(mail => mail.bytes.utf8_lossy()))
+    expect found + texts_in(contents, batch.end) == texts
+  }
+
+  expect found == texts and batches.last()?.end == contents.size
+}
+
 test "an empty file has no mail, and other text isn't a mailbox" {
   expect texts_in(each("", "\n")) == []
   expect texts_in("Dear Ann\n") fails mbox.FormatError {}
