@@ -45,6 +45,7 @@ None.
   if it leaves the maildir before the next run. Reading or flagging it is harmless.
 - A mailbox is known by its contents. A moved or copied one carries on, and mail that's added at its
   end is converted by the next run. Any other change at a path where it has been seen is refused.
-  Changed contents at a new path count as another mailbox.
+  Changed contents at a new path count as another mailbox. So does a shorter copy of one that has
+  been converted, and a run on the longer one doesn't carry on with it.
 - Several mailboxes can go into one maildir. Runs on the same maildir wait for each other.
 - Damaged progress stops the run, and is never replaced.

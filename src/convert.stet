@@ -44,7 +44,7 @@ fn Run.plan(edit self, source: Mailbox, path: Str) -> List<Size> {
     indexes.push(@progress.conversions.size)
     @progress.conversions.push(Conversion {
       paths: [path],
-      stamp: new_stamp(),
+      stamp: new_stamp(@progress.conversions),
       end,
       checksum,
       offset,
@@ -182,8 +182,14 @@ fn file_for(stamp: Stamp, count: Size, mail: Mail) -> MessageFile {
   }
 }
 
-fn new_stamp() -> Stamp {
+// With another conversion's stamp, this one would take that one's files for its own, and skip mail.
+fn new_stamp(others: [Conversion]) -> Stamp {
+  claim if succeeds {
+    every other in others { other.stamp.nonce != result.nonce }
+  }
+
   :ok(host) = Process.host_name() else fail NoHostName {}
-  nonce = u64(Random.below(Int.max_value()))
+  var nonce = u64(Random.below(Int.max_value()))
+  while others.any(other => other.stamp.nonce == nonce) { nonce += 1 }
   Stamp { seconds: Clock.now().seconds(), pid: Process.pid(), nonce, host }
 }

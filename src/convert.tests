@@ -131,3 +131,83 @@ test "only this conversion's leftovers are removed from tmp, and they're never t
   expect io.read_text("out/cur/{second}") == "To: b\n"
   expect io.list_names("out/tmp") == ["1.2.other"]
 }
+
+// Returns the number of files that hold each of `messages`.
+fn copies() -> List<Size> {
+  texts = ["new", "cur"].flat_map(folder => {
+    io.list_names("out/{folder}").map(name => io.read_text("out/{folder}/{name}"))
+  })
+
+  messages.map(message => texts.count(text => text == message.trim_prefix("Status: R\n")))
+}
+
+fn save_first(count: Size, path: Path) {
+  io.save(path, mbox_of([folder_data]) + mbox_of(messages[..count].map(message => message[..])))
+}
+
+test "a mailbox's run doesn't carry on with an older, shorter copy of it" {
+  save_first(5, "in")
+  save_first(3, "backup")
+  expect convert("in", "out", pairs) == 5
+  FileControl.rename_new_in.answer_next(:failed(:full))
+  expect convert("backup", "out", pairs) fails io.Error { reason: :full, .. }
+
+  expect convert("in", "out", pairs) == 0
+  expect copies() == [1, 1, 1, 1, 1]
+
+  // The copy counts as another mailbox.
+  expect convert("backup", "out", pairs) == 3
+}
+
+test "added mail is converted even if the time, the process and the random number repeat" {
+  for count in [1, 2] {
+    save_first(count, "in")
+    Random.below.answer_next(7)
+    expect convert("in", "out", pairs) == 1
+  }
+
+  expect copies() == [1, 1, 0, 0, 0]
+}
+
+// Runs on a mailbox that has the first `count` messages. Returns false if that failed.
+fn convert_first(count: Size, failing_change: Int?) -> Bool {
+  path: Path = "./copy{count}"
+  save_first(count, path)
+  Fs.failing_changes = if failing_change is some(n) { [Fs.changes_tried + n] } else { [] }
+  has_succeeded = {
+    _ = convert(path, "out", pairs)
+    true
+  } catch io.Error(_) {
+    false
+  }
+
+  Fs.failing_changes = []
+  has_succeeded
+}
+
+type Count = Int where 1 <= it <= 5
+type FailingChange = Int where 0 <= it <= 50
+type Runs = List<(Count, FailingChange?)> where it.size <= 6
+
+test "in any order of runs on a growing mailbox's copies, none loses or repeats mail" (runs: Runs) {
+  for folder in ["new", "cur"] { io.make_folders("out/{folder}") }
+  var finished = Set<Count>(), longest = 0, has_only_grown = true
+
+  // Each run is made again at the end, without its failure.
+  for (count, failing_change) in runs + runs.map(run => (run.0, none)) {
+    if count < longest and not finished.has(count) { has_only_grown = false }
+    longest = max(longest, count)
+
+    had = copies()
+    has_succeeded = convert_first(count, failing_change)
+    has = copies()
+    expect has_succeeded or failing_change is not none
+    for i in 0..messages.size {
+      expect has[i] - had[i] <= if i < count and not finished.has(count) { 1 } else { 0 }
+      if has_succeeded and i < count { expect has[i] >= 1 }
+      if has_only_grown { expect has[i] <= 1 }
+    }
+
+    if has_succeeded { finished.add(count) }
+  }
+}

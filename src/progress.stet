@@ -32,13 +32,16 @@ fn Conversion.is_part_of(self, checksums: Checksums) -> Bool { checksums.get(@en
 pub data MailboxChanged {}
 
 // Returns the positions of a mailbox's conversions, or fails if its path had other contents before.
+// One that ends no later than an earlier one is left out, since it would repeat that one's mail. It
+// belongs to a shorter copy, which counted as another mailbox.
 pub fn Progress.conversions_of(self, path: Str, checksums: Checksums) -> List<Size> {
-  var found = List<Size>()
+  var found = List<Size>(), covered: Size = 0
   for index, conversion in @conversions {
-    if conversion.is_part_of(checksums) {
+    if not conversion.is_part_of(checksums) {
+      if conversion.paths.has(path) { fail MailboxChanged {} }
+    } else if conversion.end > covered {
       found.push(index)
-    } else if conversion.paths.has(path) {
-      fail MailboxChanged {}
+      covered = conversion.end
     }
   }
 
