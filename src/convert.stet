@@ -5,7 +5,7 @@ import extra/mbox
 import ./mailbox { Batch, BatchLimits, Mail, Mailbox }
 import ./maildir { Maildir, MessageFile }
 import ./names { Stamp }
-import ./progress { Conversion, MailboxChanged, Progress }
+import ./progress { Checksums, Conversion, MailboxChanged, Progress }
 
 pub data NoHostName {}
 
@@ -31,13 +31,42 @@ type Run {
 
 // Returns the positions of the conversions that cover the mailbox, and adds one for any new mail.
 fn Run.plan(edit self, source: Mailbox, path: Str) -> List<Size> {
+  // The conversions have no gap or overlap, and there's no mail after the last.
+  claim if succeeds {
+    any Mailbox.checksums returned checksums {
+      progress.are_end_to_end(@progress.conversions, checksums, result)
+    }
+  }
+
+  claim if succeeds {
+    covered = progress.end_of_last(@progress.conversions, result)
+    covered == source.size()
+      or any Mailbox.has_message_at(_, start) returned false { start == covered }
+  }
+
+  // A mailbox that has been rewritten is refused before anything is saved.
+  claim before Maildir.save_progress { Progress.conversions_of(path: path) returned _ }
+
+  // This save advances nothing. A conversion that it adds begins where the others end.
+  claim before Maildir.save_progress(_, saved) {
+    any Mailbox.checksums returned checksums {
+      is_no_further((old @progress).conversions, saved.conversions, checksums)
+    }
+  }
+
+  claim if succeeds {
+    last Maildir.save_progress(_, saved) returned _ and saved == @progress
+  }
+
   end = source.size()
   checksums = source.checksums(@progress.conversions.map(conversion => conversion.end) + [end])
   var indexes = @progress.conversions_of(path, checksums)
+  spec was = @progress.conversions
+  spec found = indexes
   for index in indexes { _ = @progress.conversions[index].paths.push_unique(path) }
 
   // If no message begins where the last conversion ended, its last message has since grown.
-  offset = indexes.map(index => @progress.conversions[index].end).max() else 0
+  offset = indexes.last().map(index => @progress.conversions[index].end) else 0
   has_new_mail = source.has_message_at(offset) catch mbox.FormatError(_) { fail MailboxChanged {} }
   if has_new_mail {
     checksum = checksums.get(end) else panic("the mailbox reaches its own size")
@@ -52,10 +81,25 @@ fn Run.plan(edit self, source: Mailbox, path: Str) -> List<Size> {
     })
   }
 
+  proof progress.stay_end_to_end(was, @progress.conversions, checksums, found)
+
   // A stamp has to be durable before any file has it. One that was loaded may not be, if the run
   // that saved it was killed.
   @target.save_progress(@progress)
   indexes
+}
+
+// Whether only the paths of conversions have changed, and any new one has yet to begin.
+spec fn is_no_further(was: [Conversion], now: [Conversion], checksums: Checksums) -> Bool {
+  was.size <= now.size <= was.size + 1 and every i in 0..now.size {
+    if i < was.size {
+      now[i] == Conversion { ..was[i], paths: now[i].paths }
+    } else {
+      now[i].count == 0
+        and now[i].offset == progress.covered_before(was, checksums, i)
+        and every other in was { other.stamp.nonce != now[i].stamp.nonce }
+    }
+  }
 }
 
 // Converts whatever remains of one of the progress's conversions.

@@ -48,8 +48,11 @@ pub fn Mailbox.checksums(self, sizes: [Size]) -> Map<Size, u64> {
 // Returns false if there are only empty lines from `start` on, and fails if anything but a message
 // comes after those.
 pub fn Mailbox.has_message_at(self, start: Size) -> Bool {
+  claim if succeeds and result { start < @size() }
+  claim if succeeds and not result { start == @size() or mbox.Reader.next returned none }
+
   var rest = @batches(start, @size(), BatchLimits {})
-  rest.next_message() is not none
+  start < @size() and rest.next_message() is not none
 }
 
 pub type Batches {

@@ -1,5 +1,6 @@
 import io
 import system { FakeDisk }
+import xxh
 import extra/mbox
 import ./model
 import ./names
@@ -212,4 +213,20 @@ test "nothing is returned from a mailbox that has changed since it was opened" {
   _ = batches.next()
   io.open_to_write("in").add("more")
   expect batches.next() fails io.Error { reason: :changed, .. }
+}
+
+test "each size that a mailbox reaches has the checksum of just those bytes" (
+  contents: List<u8>,
+  drawn: List<u8>,
+) {
+  io.save("in", contents)
+  sizes = drawn.map(n => Size(Int(n) % (contents.size + 3)))
+  var expected = Map<Size, u64>()
+  for size in sizes.filter(size => size <= contents.size) {
+    var hash = xxh.Xxh64.new()
+    hash.add(contents[..size])
+    expected[size] = hash.digest()
+  }
+
+  expect Mailbox.open("in").checksums(sizes) == expected
 }

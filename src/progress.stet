@@ -35,8 +35,20 @@ pub data MailboxChanged {}
 // One that ends no later than an earlier one is left out, since it would repeat that one's mail. It
 // belongs to a shorter copy, which counted as another mailbox.
 pub fn Progress.conversions_of(self, path: Str, checksums: Checksums) -> List<Size> {
+  claim fails == any conversion in @conversions {
+    conversion.paths.has(path) and checksums.get(conversion.end) != conversion.checksum
+  }
+
+  claim if succeeds { are_end_to_end(@conversions, checksums, result) }
+
   var found = List<Size>(), covered: Size = 0
   for index, conversion in @conversions {
+    invariant covered == covered_before(@conversions, checksums, index)
+    invariant covered == end_of_last(@conversions, found)
+    invariant every k in 0..found.size {
+      found[k] < index and follows_on(@conversions, checksums, found, k)
+    }
+
     if not conversion.is_part_of(checksums) {
       if conversion.paths.has(path) { fail MailboxChanged {} }
     } else if conversion.end > covered {
@@ -46,4 +58,71 @@ pub fn Progress.conversions_of(self, path: Str, checksums: Checksums) -> List<Si
   }
 
   found
+}
+
+// How much of a mailbox the conversions before this position cover. A new one begins there.
+pub spec fn covered_before(conversions: [Conversion], checksums: Checksums, index: Int) -> Int {
+  if not 0 < index <= conversions.size { return 0 }
+  earlier = covered_before(conversions, checksums, index - 1)
+  last = conversions[index - 1]
+  if checksums.get(last.end) == last.checksum { max(earlier, last.end) } else { earlier }
+}
+
+// Whether the conversions at these positions have no gap or overlap, and reach as far into the
+// mailbox as any does.
+pub spec fn are_end_to_end(
+  conversions: [Conversion],
+  checksums: Checksums,
+  indexes: [Size],
+) -> Bool {
+  end_of_last(conversions, indexes) == covered_before(conversions, checksums, conversions.size)
+    and every k in 0..indexes.size { follows_on(conversions, checksums, indexes, k) }
+}
+
+// Whether the k-th is of this mailbox, and begins where the one before it ends, or else at 0.
+spec fn follows_on(
+  conversions: [Conversion],
+  checksums: Checksums,
+  indexes: [Size],
+  k: Int,
+) -> Bool {
+  if not (0 <= k < indexes.size and indexes[k] < conversions.size) { return false }
+  conversion = conversions[indexes[k]]
+  start = covered_before(conversions, checksums, indexes[k])
+  checksums.get(conversion.end) == conversion.checksum
+    and start == end_of_last(conversions, indexes[..k])
+    and start < conversion.end
+}
+
+pub spec fn end_of_last(conversions: [Conversion], indexes: [Size]) -> Int {
+  if indexes.last() is some(index) and index < conversions.size {
+    conversions[index].end
+  } else {
+    0
+  }
+}
+
+// Conversions stay end to end whatever else changes in them, and with one more that reaches
+// further.
+pub proof fn stay_end_to_end(
+  was: [Conversion],
+  now: [Conversion],
+  checksums: Checksums,
+  indexes: [Size],
+) {
+  require are_end_to_end(was, checksums, indexes) and was.size <= now.size
+  require every i in 0..was.size {
+    now[i].end == was[i].end and now[i].checksum == was[i].checksum
+  }
+
+  claim if now.size == was.size { are_end_to_end(now, checksums, indexes) }
+  claim if now.size == was.size + 1
+      and checksums.get(now[was.size].end) == now[was.size].checksum
+      and now[was.size].end > end_of_last(was, indexes) {
+    are_end_to_end(now, checksums, indexes + [was.size])
+  }
+
+  prove every i in 0..=was.size {
+    covered_before(now, checksums, i) == covered_before(was, checksums, i)
+  }
 }
