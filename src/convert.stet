@@ -2,7 +2,7 @@
 import io
 import unix { Process }
 import extra/mbox
-import ./mailbox { Batch, BatchLimits, Mail, Mailbox }
+import ./mailbox { Batch, BatchLimits, Batches, Mail, Mailbox }
 import ./maildir { Maildir, MessageFile }
 import ./names { Stamp }
 import ./progress { Checksums, Conversion, MailboxChanged, Progress }
@@ -11,14 +11,47 @@ pub data NoHostName {}
 
 // Returns the number of messages that this run wrote.
 pub fn convert(from: Path, to: Path, limits: BatchLimits) -> Size {
+  claim never uses Maildir.save_progress except [Run.plan, Run.commit]
+  claim never uses Maildir.deliver except [Run.commit]
+  claim never uses Run.commit except [Run.finish]
+
+  // It carries on from the progress that was saved, and doesn't alter that between its steps.
+  claim before Run.plan(run) {
+    last Maildir.load_progress returned saved and saved == run.progress
+  }
+
+  claim before Run.finish(run) { was_saved_last(run.progress) }
+
+  // It only succeeds once each of the mailbox's conversions has been finished.
+  claim if succeeds {
+    any Run.plan returned indexes {
+      every index in indexes { Run.finish(index: index) returned _ }
+    }
+  }
+
   source = Mailbox.open(from)
   path = io.real_path(from)
   _ = source.has_message_at(0)  // What isn't a mailbox is refused before anything is created.
 
   target = Maildir.open(to)
   var run = Run { progress: target.load_progress(), target, limits }
-  for index in run.plan(source, path) { run.finish(source, index) }
+  indexes = run.plan(source, path)
+  for at, index in indexes {
+    invariant Run.plan returned indexes and was_saved_last(run.progress)
+    invariant every done in indexes[..at] { Run.finish(index: done) returned _ }
+
+    run.finish(source, index)
+  }
+
   run.written
+}
+
+spec fn was_saved_last(now: Progress) -> Bool {
+  last Maildir.save_progress(_, saved) returned _ and saved == now
+}
+
+spec fn is_saved_or_unchanged(now: Progress, was: Progress) -> Bool {
+  if Maildir.save_progress called { was_saved_last(now) } else { now == was }
 }
 
 type Run {
@@ -104,6 +137,43 @@ spec fn is_no_further(was: [Conversion], now: [Conversion], checksums: Checksums
 
 // Converts whatever remains of one of the progress's conversions.
 fn Run.finish(edit self, source: Mailbox, index: Size) {
+  // It reads once, from the saved offset to the conversion's end, and stops only when that runs
+  // out.
+  claim Mailbox.batches.calls.size <= 1
+  claim before Mailbox.batches(_, start, end) {
+    start == (old @progress).conversions[index].offset
+      and end == (old @progress).conversions[index].end
+  }
+
+  claim if succeeds {
+    (old @progress).conversions[index].offset == (old @progress).conversions[index].end
+      or last Batches.next returned none
+  }
+
+  // Each batch is committed once, as it was read, before the next is read.
+  claim if succeeds { Run.commit never failed }
+  claim before Batches.next {
+    Run.commit never failed and Run.commit.calls.size == Batches.next.calls.size
+  }
+
+  claim before Run.commit(_, at, batch) {
+    Run.commit.calls.size + 1 == Batches.next.calls.size
+      and at == index
+      and last Batches.next returned some(read)
+      and read == batch
+  }
+
+  // Only this conversion's own files count as being in place.
+  claim before Run.commit(_, _, _, in_place) {
+    any Maildir.counts_in_place(_, stamp) returned found {
+      stamp == (old @progress).conversions[index].stamp and identical(found, in_place)
+    }
+  }
+
+  // Nothing else moves the progress.
+  claim before Run.commit(run) { is_saved_or_unchanged(run.progress, old @progress) }
+  claim if succeeds { is_saved_or_unchanged(@progress, old @progress) }
+
   conversion = @progress.conversions[index]
   if conversion.is_finished() { return }
 
@@ -135,9 +205,17 @@ fn Run.commit(edit self, index: Size, batch: Batch, in_place: Set<Size>) {
   }
 
   claim before Maildir.save_progress(_, saved) {
-    saved.conversions[index].offset == batch.end
-      and saved.conversions[index].count
-        == (old @progress).conversions[index].count + batch.mail.size
+    was = (old @progress).conversions
+    saved.conversions.size == was.size
+      and saved.conversions[index].offset == batch.end
+      and saved.conversions[index].count == was[index].count + batch.mail.size
+      and saved.conversions[index].stamp == was[index].stamp
+      and saved.conversions[index].end == was[index].end
+      and every other in 0..was.size { other == index or saved.conversions[other] == was[other] }
+  }
+
+  claim if succeeds {
+    last Maildir.save_progress(_, saved) returned _ and saved == @progress
   }
 
   // A message that was found in place isn't written again, and no other is written twice.
