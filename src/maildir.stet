@@ -21,6 +21,9 @@ pub type Maildir { root: io.Folder, lock: io.Lock }
 
 // Creates whatever is missing, and waits until no other run is using the maildir.
 pub fn Maildir.open(path: Path) -> Maildir {
+  claim never uses files except [io.Folder.open_or_create, io.Folder.lock, io.Folder.make_folders]
+  claim if succeeds { io.Folder.lock returned _ }
+
   root = io.Folder.open_or_create(path)
   lock = root.lock()
   for folder in ["tmp", "new", "cur"] { root.make_folders(folder) }
@@ -35,14 +38,28 @@ pub fn Maildir.load_progress(self) -> Progress {
 }
 
 pub fn Maildir.save_progress(self, progress: Progress) {
+  claim never uses files except [io.Folder.save]
+  claim before io.Folder.save(_, path, _, _, durable) { path == "mbox2maildir.json" and durable }
+
   @root.save(progress_name, json.encode(progress))
 }
 
 // Returns the counts in the names of a conversion's files in new and cur.
 pub fn Maildir.counts_in_place(self, stamp: Stamp) -> Set<Size> {
-  var counts = Set<Size>()
+  claim if succeeds {
+    every count: Size {
+      result.has(count) == (was_listed("new", stamp, count) or was_listed("cur", stamp, count))
+    }
+  }
 
   // A mail program may move a file from new to cur meanwhile, so new has to come first.
+  claim before io.Folder.list_names(_, path) {
+    path == "new" or io.Folder.list_names(path: "new") returned _
+  }
+
+  claim if succeeds { io.Folder.list_names(path: "cur") returned _ }
+
+  var counts = Set<Size>()
   for folder in ["new", "cur"] {
     counts.extend(@root.list_names(folder).filter_map(name => stamp.count_in(name)))
   }
@@ -50,8 +67,21 @@ pub fn Maildir.counts_in_place(self, stamp: Stamp) -> Set<Size> {
   counts
 }
 
+// Whether a listing of the folder had a name with this stamp and count.
+spec fn was_listed(folder: Str, stamp: Stamp, count: Size) -> Bool {
+  any io.Folder.list_names(_, path) returned listed {
+    path == folder and any name in listed { stamp.count_in(name) == some(count) }
+  }
+}
+
 // Removes what an interrupted run left in tmp, which may be incomplete.
 pub fn Maildir.remove_drafts(self, stamp: Stamp) {
+  // Neither delivered mail nor another program's draft is ever removed.
+  claim never uses files except [files.read, io.Folder.remove]
+  claim before io.Folder.remove(_, path) {
+    path.strip_prefix("tmp/") is some(name) and stamp.count_in(name) is not none
+  }
+
   for name in @root.list_names("tmp") {
     if stamp.count_in(name) is not none { @root.remove("tmp/{name}", durable: false) }
   }
@@ -107,6 +137,13 @@ pub fn Maildir.deliver(self, files: [MessageFile]) {
 }
 
 fn Maildir.write_draft(self, file: MessageFile) {
+  claim never uses files except [
+    io.Folder.create_new,
+    io.File.add,
+    file_details.set_metadata,
+    io.File.close,
+  ]
+  claim before io.Folder.create_new(_, path) { path == "tmp/{file.name}" }
   claim if succeeds { io.Folder.create_new(path: file.draft_path()) returned _ }
   claim if succeeds { io.File.add(data: file.bytes) returned _ }
   claim io.File.add.calls.size <= 1

@@ -72,6 +72,12 @@ pub proof fn names_differ(stamp: Stamp, a: Size, a_flags: Flags, b: Size, b_flag
   claim stamp.file_name(a, a_flags) != stamp.file_name(b, b_flags)
 }
 
+// A file is never taken for another conversion's, so two conversions never share a name either.
+pub proof fn stamps_keep_apart(stamp: Stamp, other: Stamp, count: Size, flags: Flags) {
+  require stamp.nonce != other.nonce
+  claim other.count_in(stamp.file_name(count, flags)) is none
+}
+
 pub proof fn name_ends_in_its_flags(stamp: Stamp, count: Size, flags: Flags) {
   claim has_suffix_for(stamp.file_name(count, flags), flags)
 }
