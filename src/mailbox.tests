@@ -186,6 +186,10 @@ test "a batch ends at either limit, where the next message begins" {
   expect batches.map(batch => (batch.mail.size, batch.end)) == [(2, 2 * size), (1, 3 * size)]
 }
 
+test "the usual limits are 1,000 messages and 16 MiB" {
+  expect BatchLimits {} == BatchLimits { messages: 1000, bytes: 16 * 1024 * 1024 }
+}
+
 test "whatever the limits, batches have each message once, and reading can resume after any" {
   long = "To: e\n\n{"x".repeat(70_000)}\n"
   texts: List<Text> = ["To: a\n", folder_data, "To: a\n", "", "To: d\n\n\n", long]

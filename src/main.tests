@@ -226,10 +226,36 @@ test "a file that wasn't a mailbox leaves no trace, and can be mended" with scen
 
 test "damaged progress stops the conversion, which could otherwise repeat mail" with scenarios {
   with_mailbox(sample, () => {
-    write_file("out/mbox2maildir.json", each("", `{"conversions":[{}]}`))
+    damaged = each("", `{"conversions":[{}]}`, `{"conversionz":[]}`)
+    write_file("out/mbox2maildir.json", damaged)
     result = run_command("in out")
     expect result.exit_code == 1 and result.stderr.contains("the progress is damaged")
     expect stored() == []
+    expect read_file("out/mbox2maildir.json") == damaged
+  })
+}
+
+test "progress that has been cut short anywhere is refused, and left as it is" with scenarios {
+  with_mailbox(sample, () => {
+    expect run_command("in out").exit_code == 0
+    saved = read_file("out/mbox2maildir.json") else panic("the run saved it")
+    for size in 0..saved.size {
+      write_file("out/mbox2maildir.json", saved[..size])
+      expect run_command("in out").exit_code == 1
+      expect read_file("out/mbox2maildir.json") == saved[..size]
+    }
+
+    expect stored() == sample_files
+  })
+}
+
+test "a mailbox that's inside its maildir isn't changed" with scenarios {
+  path = each("out/in", "out/tmp/in", "out/mbox2maildir.json")
+  scenarios.run(main_in_pairs, autostart: false, files: [(path, sample)], () => {
+    is_in_the_way = path == "out/mbox2maildir.json"
+    expect run_command("{path} out").exit_code == if is_in_the_way { 1 } else { 0 }
+    expect stored() == if is_in_the_way { [] } else { sample_files }
+    expect read_file(path) == sample
   })
 }
 
@@ -246,6 +272,7 @@ test "whatever fails, each message ends up in exactly one file" with scenarios {
     power_loss()
     expect stored() == sample_files
     expect paths_in("tmp") == []
+    expect read_file("in") == sample
   })
 }
 

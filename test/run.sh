@@ -15,4 +15,11 @@ printf 'Subject: two\n\nRead.\n' | cmp - mail/out/cur/*.P*Q0000002."$(uname -n)"
 ls -ld mail/out | grep -q '^drwx------'
 ls -l mail/out/cur/* | grep -q '^-rw-------'
 
+# A pipe can't be read again after an interruption, so it's refused, without waiting for a writer.
+mkfifo pipe
+status=0
+"$PROGRAM" pipe piped 2> /dev/null || status=$?
+[ "$status" = 1 ]
+[ ! -e piped ]
+
 "$PROGRAM" --help | grep -q usage
