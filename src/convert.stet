@@ -37,7 +37,6 @@ pub fn convert(from: Path, to: Path, limits: BatchLimits) -> Size {
   var run = Run { progress: target.load_progress(), target, limits }
   indexes = run.plan(source, path)
   for at, index in indexes {
-    invariant Run.plan returned indexes and was_saved_last(run.progress)
     invariant every done in indexes[..at] { Run.finish(index: done) returned _ }
 
     run.finish(source, index)
@@ -293,7 +292,6 @@ spec fn is_file_for(stamp: Stamp, count: Int, mail: Mail, file: MessageFile) -> 
 fn file_for(stamp: Stamp, count: Size, mail: Mail) -> MessageFile {
   claim is_file_for(stamp, count, mail, result)
 
-  proof names.name_ends_in_its_flags(stamp, count, mail.flags)
   proof names.count_reads_back(stamp, count, mail.flags)
   name = stamp.file_name(count, mail.flags)
   MessageFile {

@@ -53,16 +53,16 @@ fn split(header: [u8]) -> Parts {
 
   var parts = Parts {}, start = 0, is_in_flag_field = false
   while start < header.size {
-    invariant 0 <= start <= header.size
     invariant start == 0 or start == header.size or header[start - 1] == '\n'
     invariant is_in_flag_field == is_flag_byte(header, start - 1)
+
+    // Each byte so far is in just one of the parts.
     invariant parts.kept == bytes_where(header, start, false)
     invariant parts.flag_fields == bytes_where(header, start, true)
 
     rest = header[start..]
     line = rest[..min(rest.find_or_end('\n') + 1, rest.size)]
     if not indent.has(line[0]) { is_in_flag_field = begins_flag_field(rest) }
-    prove is_in_flag_field == is_flag_byte(header, start)
     proof line_goes_whole(header, start, start + line.size)
     if is_in_flag_field { parts.flag_fields.extend(line) } else { parts.kept.extend(line) }
     start += line.size

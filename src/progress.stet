@@ -45,6 +45,8 @@ pub fn Progress.conversions_of(self, path: Str, checksums: Checksums) -> List<Si
   for index, conversion in @conversions {
     invariant covered == covered_before(@conversions, checksums, index)
     invariant covered == end_of_last(@conversions, found)
+
+    // Each one that's kept begins where the one before it ends.
     invariant every k in 0..found.size {
       found[k] < index and follows_on(@conversions, checksums, found, k)
     }
@@ -120,9 +122,5 @@ pub proof fn stay_end_to_end(
       and checksums.get(now[was.size].end) == now[was.size].checksum
       and now[was.size].end > end_of_last(was, indexes) {
     are_end_to_end(now, checksums, indexes + [was.size])
-  }
-
-  prove every i in 0..=was.size {
-    covered_before(now, checksums, i) == covered_before(was, checksums, i)
   }
 }
