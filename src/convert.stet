@@ -86,9 +86,7 @@ fn Run.plan(edit self, source: Mailbox, path: Str) -> List<Size> {
     }
   }
 
-  claim if succeeds {
-    last Maildir.save_progress(_, saved) returned _ and saved == @progress
-  }
+  claim if succeeds { was_saved_last(@progress) }
 
   end = source.size()
   checksums = source.checksums(@progress.conversions.map(conversion => conversion.end) + [end])
@@ -136,8 +134,7 @@ spec fn is_no_further(was: [Conversion], now: [Conversion], checksums: Checksums
 
 // Converts whatever remains of one of the progress's conversions.
 fn Run.finish(edit self, source: Mailbox, index: Size) {
-  // It reads once, from the saved offset to the conversion's end, and stops only when that runs
-  // out.
+  // It reads all that lies between the saved offset and the conversion's end, once.
   claim Mailbox.batches.calls.size <= 1
   claim before Mailbox.batches(_, start, end) {
     start == (old @progress).conversions[index].offset
@@ -213,9 +210,7 @@ fn Run.commit(edit self, index: Size, batch: Batch, in_place: Set<Size>) {
       and every other in 0..was.size { other == index or saved.conversions[other] == was[other] }
   }
 
-  claim if succeeds {
-    last Maildir.save_progress(_, saved) returned _ and saved == @progress
-  }
+  claim if succeeds { was_saved_last(@progress) }
 
   // A message that was found in place isn't written again, and no other is written twice.
   claim Maildir.deliver.calls.size <= 1

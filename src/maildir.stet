@@ -40,6 +40,7 @@ pub fn Maildir.load_progress(self) -> Progress {
 pub fn Maildir.save_progress(self, progress: Progress) {
   claim never uses files except [io.Folder.save]
   claim before io.Folder.save(_, path, _, _, durable) { path == "mbox2maildir.json" and durable }
+  claim if succeeds { io.Folder.save(data: json.encode(progress).bytes) returned _ }
 
   @root.save(progress_name, json.encode(progress))
 }
