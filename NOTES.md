@@ -1,7 +1,9 @@
 # Notes
 
 ## Open questions
-None.
+- Should the progress have a checksum of its own? Damage that leaves it well formed, such as a changed
+  digit, can't be told from real progress today, and could skip or repeat mail. A checksum would
+  change the saved format, so that older builds would refuse it.
 
 ## Rules that must always hold
 1. Every message except folder data ends up in exactly one file, however often the conversion is
