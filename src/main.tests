@@ -1,4 +1,6 @@
 // These tests run the command on a simulated machine, with the mailbox `in` and the maildir `out`.
+import io
+import json
 import sim
 import extra/mbox { Flag }
 import extra/mime
@@ -6,6 +8,7 @@ import server/scenarios {
   CommandResult, main_host, power_loss, read_file, run_command, wait, write_file,
 }
 import ./model
+import ./progress { Progress }
 import ./samples { folder_data, mbox_of }
 
 // With batches this small, a few messages are enough to fill several.
@@ -289,6 +292,44 @@ test "two runs at once write each message once" with scenarios {
     if operation == 200 { expect second is none }  // So no operation was left out.
     expect first.exit_code == 0 and (second?.exit_code else 0) == 0
     expect stored() == sample_files
+  })
+}
+
+// Makes a finished run of one batch look as if it had been killed just before its last save.
+fn undo_last_save() {
+  saved = read_file("out/mbox2maildir.json") else panic("the run saved it")
+  var progress = json.decode_saved<Progress>(saved)
+  progress.conversions[0].offset = 0
+  progress.conversions[0].count = 0
+  write_file("out/mbox2maildir.json", json.encode(progress))
+}
+
+// Renames the first message's file, as a mail program would.
+fn refile(folder: Str, letters: Str) {
+  from = message_paths()[0]
+  to = "out/{folder}/{from["out/new/".size..].cut(':').0}:2,{letters}"
+  main_host().run_function(() => io.Folder.open_to_edit(".").rename(from, to))
+}
+
+test "however and whenever a file is refiled during a resumed run, it isn't written again"
+    with scenarios {
+  scenarios.run(main, autostart: false, files: [("in", mbox_of(["To: b\n"]))], () => {
+    expect run_command("in out").exit_code == 0
+    undo_last_save()
+    refile(each("new", "cur"), "")
+
+    (folder, letters) = each(("new", ""), ("cur", "S"))
+    operation = each(1..=150)
+    (result, refiled) = sim.pause_at_file_operation(
+      operation,
+      1s,
+      () => run_command("in out"),
+      _ => refile(folder, letters),
+    )
+
+    if operation == 150 { expect refiled is none }  // So no operation was left out.
+    expect result.exit_code == 0 and result.stdout == "0 messages written\n"
+    expect stored().map(file => file.text) == ["To: b\n"]
   })
 }
 
