@@ -45,6 +45,8 @@
   recognize it.
 - A file of an interrupted run's last batch, which the progress doesn't cover yet, is written again
   if it leaves the maildir before the next run. Reading or flagging it is harmless.
+- A resumed run waits, and says so, until it can list new and cur without either changing. It goes by
+  the folders' modification times.
 - A mailbox is known by its contents. A moved or copied one carries on, and mail that's added at its
   end is converted by the next run. Any other change at a path where it has been seen is refused.
   Changed contents at a new path count as another mailbox. So does a shorter copy of one that has

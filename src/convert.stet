@@ -22,6 +22,11 @@ pub fn convert(from: Path, to: Path, limits: BatchLimits) -> Size {
 
   claim before Run.finish(run) { was_saved_last(run.progress) }
 
+  // Any conversion that an earlier run began may have files in place.
+  claim before Run.finish(_, _, index, is_resumed) {
+    last Maildir.load_progress returned saved and is_resumed == (index < saved.conversions.size)
+  }
+
   // It only succeeds once each of the mailbox's conversions has been finished.
   claim if succeeds {
     any Run.plan returned indexes {
@@ -35,11 +40,12 @@ pub fn convert(from: Path, to: Path, limits: BatchLimits) -> Size {
 
   target = Maildir.open(to)
   var run = Run { progress: target.load_progress(), target, limits }
+  first_new = run.progress.conversions.size
   indexes = run.plan(source, path)
   for at, index in indexes {
     invariant every done in indexes[..at] { Run.finish(index: done) returned _ }
 
-    run.finish(source, index)
+    run.finish(source, index, is_resumed: index < first_new)
   }
 
   run.written
@@ -133,7 +139,7 @@ spec fn is_no_further(was: [Conversion], now: [Conversion], checksums: Checksums
 }
 
 // Converts whatever remains of one of the progress's conversions.
-fn Run.finish(edit self, source: Mailbox, index: Size) {
+fn Run.finish(edit self, source: Mailbox, index: Size, is_resumed: Bool) {
   // It reads all that lies between the saved offset and the conversion's end, once.
   claim Mailbox.batches.calls.size <= 1
   claim before Mailbox.batches(_, start, end) {
@@ -161,8 +167,12 @@ fn Run.finish(edit self, source: Mailbox, index: Size) {
 
   // Only this conversion's own files count as being in place.
   claim before Run.commit(_, _, _, in_place) {
-    any Maildir.counts_in_place(_, stamp) returned found {
-      stamp == (old @progress).conversions[index].stamp and identical(found, in_place)
+    if is_resumed {
+      any Maildir.counts_in_place(_, stamp) returned found {
+        stamp == (old @progress).conversions[index].stamp and identical(found, in_place)
+      }
+    } else {
+      every count: Size { not in_place.has(count) }
     }
   }
 
@@ -174,7 +184,9 @@ fn Run.finish(edit self, source: Mailbox, index: Size) {
   if conversion.is_finished() { return }
 
   @target.remove_drafts(conversion.stamp)
-  in_place = @target.counts_in_place(conversion.stamp)
+
+  // A new conversion has no files to find, so it needn't wait for a busy maildir.
+  in_place = if is_resumed { @target.counts_in_place(conversion.stamp) } else { Set<Size>() }
   var batches = source.batches(conversion.offset, conversion.end, @limits)
   while batches.next() is some(batch) {
     @warn_of_lost_keywords(batch.mail)

@@ -3,6 +3,7 @@ import file_details
 import io
 import json
 import system
+import tasks
 import ./names { Stamp }
 import ./progress { Progress }
 
@@ -45,19 +46,46 @@ pub fn Maildir.save_progress(self, progress: Progress) {
   @root.save(progress_name, json.encode(progress))
 }
 
-// Returns the counts in the names of a conversion's files in new and cur.
+// Returns the counts in the names of a conversion's files in new and cur. A listing can miss a file
+// that a mail program renames meanwhile, so this waits for one during which neither folder changes.
 pub fn Maildir.counts_in_place(self, stamp: Stamp) -> Set<Size> {
+  claim if succeeds {
+    last Maildir.list_counts(_, listed) returned found
+      and listed == stamp
+      and identical(found, result)
+  }
+
+  var has_waited = false
+  loop {
+    before = @folder_stats()
+    _ = tasks.sleep(tick_of(before))
+    counts = @list_counts(stamp)
+    if @folder_stats() == before { return counts }
+
+    if not has_waited {
+      Log.line("mbox2maildir: waiting for the maildir to stop changing")
+    }
+
+    has_waited = true
+  }
+}
+
+fn Maildir.folder_stats(self) -> List<io.Stat?> { [@root.stat("new"), @root.stat("cur")] }
+
+// Changes within one tick of the disk's clock get the same time, so after this long, the next is
+// sure to get another. Some disks only keep seconds.
+fn tick_of(folders: [io.Stat?]) -> Duration {
+  if folders.all(folder => folder?.modified.subsecond_nanos == 0) { 2s } else { 50ms }
+}
+
+fn Maildir.list_counts(self, stamp: Stamp) -> Set<Size> {
   claim if succeeds {
     every count: Size {
       result.has(count) == (was_listed("new", stamp, count) or was_listed("cur", stamp, count))
     }
   }
 
-  // A mail program may move a file from new to cur meanwhile, so new has to come first.
-  claim before io.Folder.list_names(_, path) {
-    path == "new" or io.Folder.list_names(path: "new") returned _
-  }
-
+  claim if succeeds { io.Folder.list_names(path: "new") returned _ }
   claim if succeeds { io.Folder.list_names(path: "cur") returned _ }
 
   var counts = Set<Size>()

@@ -333,6 +333,32 @@ test "however and whenever a file is refiled during a resumed run, it isn't writ
   })
 }
 
+test "only a resumed run waits for other mail to stop arriving" with scenarios {
+  scenarios.run(main, autostart: false, files: [("in", sample)], () => {
+    is_resumed = each(false, true)
+    if is_resumed {
+      expect run_command("in out").exit_code == 0
+      undo_last_save()
+    }
+
+    process = scenarios.start_command("in out")
+    for i in 0..200 {
+      main_host().run_function(() => {
+        io.make_folders("out/new")
+        io.save("out/new/1.{i}.other:2,", "To: z\n", durable: false)
+      })
+
+      wait(20ms)
+    }
+
+    expect process.exit_code() == if is_resumed { none } else { some(0) }
+    expect process.wait_for_exit(10s) == 0
+    expect process.stderr()
+      == if is_resumed { "mbox2maildir: waiting for the maildir to stop changing\n" } else { "" }
+    expect stored().filter(file => file.text != "To: z\n") == sample_files
+  })
+}
+
 // Body lines that a converter might mistake for something else, and how a mailbox stores each.
 table Line  | text: Str                           | quoted: Str {
   plain     | "Hello"                             | "Hello"
