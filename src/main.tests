@@ -75,6 +75,14 @@ test "a mailbox with no mail gives an empty maildir" with scenarios {
   })
 }
 
+test "mail at the top isn't lost because its sender added an X-IMAP field" with scenarios {
+  text = "From: boss@example.org\nSubject: Contract\nX-IMAP: imap.example.org\n\nPlease sign.\n"
+  with_mailbox(mbox_of([text]), () => {
+    expect run_command("in out") == CommandResult { stdout: "1 message written\n" }
+    expect stored() == [Stored { folder: "new", letters: "", text }]
+  })
+}
+
 test "there's one warning about keywords that are left out" with scenarios {
   tagged = "X-Keywords: $Forwarded work\nTo: b\n"
   with_mailbox(mbox_of([tagged, tagged, tagged]), () => {
