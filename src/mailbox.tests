@@ -160,6 +160,32 @@ test "folder data is skipped at the top, and is mail anywhere else" {
   expect texts_in(mbox_of(["To: b\n", folder_data]), mbox_of(["To: b\n"]).size) == [folder_data]
 }
 
+// Values of an X-IMAP field, and whether a program that keeps folder data could have written each.
+table ImapValue | text: Str                         | is_folders: Bool {
+  dovecot       | " 1578 0000000003"                | true
+  keywords      | " 1578 0000000003 $Forwarded old" | true
+  padded        | " 1578 0000000003    "            | true
+  tight         | "1 0"                             | true
+  folded        | "\n 1578\n\t3"                    | true
+  empty         | ""                                | false
+  word          | " yes"                            | false
+  one_number    | " 1"                              | false
+  address       | " 192.0.2.1 143"                  | false
+  port          | " 143 imap.example.org"           | false
+  signed        | " -1 +2"                          | false
+  later         | " uid 1578 3"                     | false
+}
+
+test "the message at the top is only skipped if its header has a folder's numbers" {
+  value = each(ImapValue.all)
+  name = each("X-IMAP", "x-imap ", "X-IMAP-Host")
+  (above, is_in_header) = each(("", true), ("To: b\n", true), ("X-IMAP: no\n\n", false))
+  text = "{above}{name}:{value.text}\nSubject: s\n\nb\n".replace("\n", each("\n", "\r\n"))
+  is_folder_data = value.is_folders and name != "X-IMAP-Host" and is_in_header
+  expect texts_in(mbox_of([text, "To: c\n"]))
+    == if is_folder_data { ["To: c\n"] } else { [text, "To: c\n"] }
+}
+
 test "real mail at the top is kept, though Dovecot has added its own field" {
   expect texts_in(mbox_of(["X-IMAPbase: 1578 3\nTo: b\n"])) == ["To: b\n"]
 }
