@@ -27,8 +27,8 @@
   with either line ending. A value that isn't a hexadecimal number up to ffff gives none. If the
   field is repeated, the flags of each count.
 - Keywords other than `$Forwarded` are left out, with one warning in each run.
-- Folder data is skipped only at the top of the mailbox. Any sender can add the `X-IMAP` field that
-  marks it, so further down it's converted as mail.
+- Folder data is a message at the top of the mailbox whose `X-IMAP` field begins with two numbers.
+  Any sender can add that field, so with another value, or further down, it's converted as mail.
 - A message goes in new if it has no flag letter and isn't marked as old, and otherwise in cur.
 - Names in new have an info suffix too, and so end in `:2,`.
 - A resumed run's names have the process id of the run that began the conversion.

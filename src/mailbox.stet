@@ -102,7 +102,7 @@ pub fn Batches.next(edit self) -> Batch? {
 
     // Further down, the field that marks folder data can only have come from a sender.
     is_at_top = first == 0 and not has_read_any
-    if not (is_at_top and message.is_folder_data()) { mail.push(to_mail(message)) }
+    if not (is_at_top and is_folder_data(message)) { mail.push(to_mail(message)) }
     has_read_any = true
     if mail.size >= @limits.messages or @offset() - first >= @limits.bytes { break }
   }
@@ -117,11 +117,20 @@ spec fn messages_read() -> [mbox.Message] {
 }
 
 spec fn mail_among(messages: [mbox.Message], is_at_top: Bool) -> [Mail] {
-  has_folder_data = is_at_top and messages.size > 0 and messages[0].is_folder_data()
+  has_folder_data = is_at_top and messages.size > 0 and is_folder_data(messages[0])
   messages[if has_folder_data { 1 } else { 0 }..].map(message => to_mail(message))
 }
 
 fn Batches.next_message(edit self) -> mbox.Message? { @parser.next(() => @input.next()) }
+
+// A folder's X-IMAP field begins with two numbers. extra/mbox accepts any value, even a sender's.
+fn is_folder_data(message: mbox.Message) -> Bool {
+  mime.Headers.parse(message.bytes).get_all("X-IMAP").any(value => {
+    value.words().list() is [validity, last_id, ..] and is_number(validity) and is_number(last_id)
+  })
+}
+
+fn is_number(word: [u8]) -> Bool { word.all(byte => byte.is_digit()) }
 
 // extra/mbox doesn't report Thunderbird's forwarded bit, so that's read here, and becomes the
 // keyword that means the same.

@@ -460,6 +460,12 @@ test "matches a simple model" (messages: List<Drawn>, is_crlf: Bool) with scenar
   })
 }
 
+// Whether a message's first X-IMAP field still begins with two numbers.
+fn has_folders_numbers(message: [u8]) -> Bool {
+  value = mime.Headers.parse(message).get("X-IMAP") else []
+  value.words().list() is [first, second, ..] and (first + second).all(byte => byte is '0'..='9')
+}
+
 test "a damaged mailbox is converted or refused, just as it's read whole" (
   position: u16,
   new_byte: u8?,
@@ -475,7 +481,10 @@ test "a damaged mailbox is converted or refused, just as it's read whole" (
       return
     }
 
-    if messages.first() is some(top) and top.is_folder_data() { _ = messages.remove(0) }
+    if messages.first() is some(top) and top.is_folder_data() and has_folders_numbers(top.bytes) {
+      _ = messages.remove(0)
+    }
+
     expect exit_code == 0
     expect message_paths().filter_map(path => scenarios.read_file_bytes(path))
       == messages.map(message => {
