@@ -1,15 +1,34 @@
 #!/usr/bin/env python3
-"""Converts a message with a header of several megabytes, which should take under a second."""
+"""Converts messages with headers of several megabytes, each of which should take about a second.
+
+Work that grows with the square of a header's size would take minutes.
+"""
 import os
 import subprocess
 
-LINES = 600_000
+REPEATS = 600_000
 SEPARATOR = b"From ann@example.org Thu Jan  2 03:04:05 2020\n"
 
-keywords = b"".join(b" k%d\n" % number for number in range(LINES))
-with open("in", "wb") as mailbox:
-    mailbox.write(SEPARATOR + b"X-Keywords:" + keywords + b" $Forwarded\nTo: b\n\n")
+# How a header begins, and what it then repeats, with a different number each time.
+SHAPES = [
+    (b"X-Keywords:", b" k%d\n"),
+    (b"X-Mozilla-Keys: ", b"k%d,"),
+    (b"To: b", b"\nX-Keywords: k%d"),
+    (b"To: b", b"\nX-Mozilla-Status: 0%d0z"),
+    (b"To: b", b"\nContent-Length: %d"),
+    (b"To: b", b"\nX-IMAP: %d"),
+    (b"To: b", b"\nX-%d: b"),
+    (b"To: b", b"\nstray %d"),
+    (b"To: b;", b"\na=%d;"),
+    (b"Status:", b" O%d\n"),
+]
 
-subprocess.run([os.environ["PROGRAM"], "in", "out"], check=True, capture_output=True, timeout=30)
-[name] = os.listdir("out/cur")
-assert name.endswith(":2,P"), name
+for index, (start, repeated) in enumerate(SHAPES):
+    header = start + b"".join(repeated % number for number in range(REPEATS)).rstrip()
+    with open("in", "wb") as mailbox:
+        mailbox.write(SEPARATOR + header + b"\nX-Keywords: $Forwarded\n\nb\n")
+
+    command = [os.environ["PROGRAM"], "in", f"out{index}"]
+    subprocess.run(command, check=True, capture_output=True, timeout=30)
+    [name] = os.listdir(f"out{index}/cur")
+    assert name.endswith(":2,P"), (repeated, name)
