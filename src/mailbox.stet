@@ -132,19 +132,38 @@ fn is_folder_data(message: mbox.Message) -> Bool {
 
 fn is_number(word: [u8]) -> Bool { word.all(byte => byte.is_digit()) }
 
-// extra/mbox doesn't report Thunderbird's forwarded bit, so that's read here, and becomes the
-// keyword that means the same.
 fn to_mail(take message: mbox.Message) -> Mail {
   claim result.bytes
     == flag_fields.without(message.bytes, mime.Headers.parse(message.bytes).raw.size)
   claim result.received_at == message.received_at
 
   var bytes = take message.bytes
-  var fields = mbox.Message { bytes: flag_fields.take_from(edit bytes) }
-  is_forwarded = mime.Headers.parse(fields.bytes).fields().any(field => has_forwarded_bit(field))
-  var flags = fields.take_flags()
-  if is_forwarded { _ = flags.keywords.push_unique(names.forwarded_keyword) }
+  flags = flags_in(flag_fields.take_from(edit bytes))
   Mail { bytes, flags, received_at: message.received_at }
+}
+
+const keyword_separators = ascii_set(", \t\r\n\u{c}")
+
+// Two things are read here and not by extra/mbox. It takes quadratic time over keywords, and it
+// doesn't report Thunderbird's forwarded bit, which becomes the keyword that means the same.
+fn flags_in(fields: [u8]) -> mbox.Flags {
+  var keywords = Set<Text>(), others = mbox.Message { bytes: [] }
+  for field in mime.Headers.parse(fields).fields() {
+    if has_forwarded_bit(field) { keywords.add(names.forwarded_keyword) }
+    if holds_keywords(field) {
+      for word in field.value.split_in(keyword_separators) {
+        if not word.is_empty() { keywords.add(word.utf8_lossy()) }
+      }
+    } else {
+      others.bytes.extend(field.raw)
+    }
+  }
+
+  mbox.Flags { standard: others.take_flags().standard, keywords: keywords.keys() }
+}
+
+fn holds_keywords(field: mime.Field) -> Bool {
+  field.name.equals_no_case_ascii("X-Keywords") or field.name.equals_no_case_ascii("X-Mozilla-Keys")
 }
 
 const blanks = ascii_set(" \t\r\n")

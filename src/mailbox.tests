@@ -66,6 +66,13 @@ test "however a status is written, all of its flags are read or none are" {
   }
 }
 
+test "keywords are split at just the bytes at which extra/mbox splits them" {
+  name = each("X-Keywords", "x-mozilla-KEYS ")
+  fields = concat([name, ": a", [u8(each(0..256))], " b", [u8(each(0x2c, 0xff))], "a\nStatus: R\n"])
+  var message = mbox.Message { bytes: copy fields }
+  expect flags_in(fields) == message.take_flags()
+}
+
 test "only three of Thunderbird's fields are flag fields" {
   removed = "X-Mozilla-Status: 0001\nX-Mozilla-Status2: 00000000\nX-Mozilla-Keys: $label1\n"
   kept = "X-Mozilla-Draft-Info: internal/draft; vcard=0\nX-Mozilla-News-Host: news.example\n"
