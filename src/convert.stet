@@ -215,10 +215,8 @@ fn Run.commit(edit self, index: Size, batch: Batch, in_place: Set<Size>) {
   claim before Maildir.save_progress(_, saved) {
     was = (old @progress).conversions
     saved.conversions.size == was.size
-      and saved.conversions[index].offset == batch.end
-      and saved.conversions[index].count == was[index].count + batch.mail.size
-      and saved.conversions[index].stamp == was[index].stamp
-      and saved.conversions[index].end == was[index].end
+      and saved.conversions[index]
+        == Conversion { ..was[index], offset: batch.end, count: was[index].count + batch.mail.size }
       and every other in 0..was.size { other == index or saved.conversions[other] == was[other] }
   }
 
