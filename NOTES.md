@@ -4,6 +4,24 @@
 - Should the progress have a checksum of its own? Damage that leaves it well formed, such as a changed
   digit, can't be told from real progress today, and could skip or repeat mail. A checksum would
   change the saved format, so that older builds would refuse it.
+- Should Content-Length be ignored in mailboxes that don't rely on it, such as Thunderbird's? There
+  it's the sender's field. One that happens to end at a later separator line puts several messages in
+  one file, with no warning, and many wrong ones slow a run. Mutt's and Dovecot's mailboxes need it
+  trusted, so this would take an option, or a guess at the kind of mailbox.
+- Should a sender's words in Status or X-Status count as flags? Their capital letters do today, so
+  `X-Status: Delivered` marks a message as deleted, and a mail program may then purge it. The
+  alternative is to read only values that are all flag letters.
+- Should a doubtful separator line give a warning? An unquoted body line such as `From 10:00 until
+  noon in 2020` splits its message and is dropped. A separator such as `From root`, one with a
+  two-digit year, or one after a byte-order mark is missed, so two messages share a file.
+- Should folder data also need its usual subject, "DON'T DELETE THIS MESSAGE"? Today real mail at the
+  top is skipped if its sender put two numbers in an X-IMAP field. With that rule, folder data that
+  has another subject would be converted as mail.
+- Should a shorter or changed copy of a converted mailbox, at a new path, be refused? Today its mail
+  is written again, with no warning. Recognizing it would take more saved progress, such as a
+  checksum of each message.
+- Should there be an option for mboxo mailboxes? Today a line that its author began with `>From `
+  loses the `>`, and the file doesn't say which kind it is.
 
 ## Rules that must always hold
 1. Every message except folder data ends up in exactly one file, however often the conversion is
@@ -26,6 +44,7 @@
 - X-Mozilla-Status is read in the same way for all of its flags: in either case, folded or not, and
   with either line ending. A value that isn't a hexadecimal number up to ffff gives none. If the
   field is repeated, the flags of each count.
+- The flags of all of a message's flag fields are added together, even where they disagree.
 - Keywords other than `$Forwarded` are left out, with one warning in each run.
 - Folder data is a message at the top of the mailbox whose `X-IMAP` field begins with two numbers.
   Any sender can add that field, so with another value, or further down, it's converted as mail.
