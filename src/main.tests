@@ -83,6 +83,23 @@ test "mail at the top isn't lost because its sender added an X-IMAP field" with 
   })
 }
 
+test "a sender's words in Status and X-Status give no flags" with scenarios {
+  cases = [
+    ("X-Status: Delivered\n", "new", ""),
+    ("Status: Order approved, Ready\n", "new", ""),
+    ("X-Status: DRAFT\n", "new", ""),
+    ("Status: RO\nX-Status: A  F\n", "cur", "FRS"),
+    ("Status: ORr\nX-Status: FAILED\n", "cur", "S"),
+    ("Status: U\nX-Status: $F$A\n", "cur", "FR"),
+  ]
+
+  text = "Subject: s\n\nb\n"
+  with_mailbox(cases.map(((fields, _, _)) => mbox_of([fields + text])).join(""), () => {
+    expect run_command("in out") == CommandResult { stdout: "6 messages written\n" }
+    expect stored() == cases.map(((_, folder, letters)) => Stored { folder, letters, text })
+  })
+}
+
 test "there's one warning about keywords that are left out" with scenarios {
   tagged = "X-Keywords: $Forwarded work\nTo: b\n"
   with_mailbox(mbox_of([tagged, tagged, tagged]), () => {
