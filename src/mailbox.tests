@@ -66,6 +66,35 @@ test "however a status is written, all of its flags are read or none are" {
   }
 }
 
+// The characters that mail programs write in a field, and the flags that some of them stand for.
+const status_fields: List<(Text, Text, List<mbox.Flag>)> = [
+  ("Status", "ROUNr", [:seen, :old]),
+  ("X-Status", "AFDT$", [:answered, :flagged, :deleted, :draft]),
+]
+
+test "whichever byte is in a status, it gives all of its flags or none, and spoils no other field" {
+  (name, letters, flags) = status_fields[each(0, 1)]
+  written = each(name, "{name.lower_ascii()} ")
+  at = each(0..=letters.size)
+  (above, below, others) =
+    each(("", "", List<mbox.Flag>()), ("Status: R\n", "X-Status: A\n", [:seen, :answered]))
+
+  ending = each("\n", "\r\n")
+  contents = List.filled_by(256, byte => {
+    added = if byte == '\n' { concat([ending, " "]) } else { [u8(byte)] }
+    value = concat([letters[..at], added, letters[at..]])
+    concat([separator, above, written, ":", value, ending, below, "To: b\n\n"])
+  })
+
+  mail = batches_of(contents.join([])).flat_map(batch => batch.mail)
+  for byte in 0..256 {
+    counts = "{letters} \t\r\n".bytes.has(u8(byte))
+    expected = Set.of(if counts { flags + others } else { others })
+    expect (byte, Set.of(mail[byte].flags.standard)) == (byte, expected)
+    expect mail[byte].bytes == "To: b\n".bytes
+  }
+}
+
 test "keywords are split at just the bytes at which extra/mbox splits them" {
   name = each("X-Keywords", "x-mozilla-KEYS ")
   fields = concat([name, ": a", [u8(each(0..256))], " b", [u8(each(0x2c, 0xff))], "a\nStatus: R\n"])
