@@ -8,9 +8,6 @@
   it's the sender's field. One that happens to end at a later separator line puts several messages in
   one file, with no warning, and many wrong ones slow a run. Mutt's and Dovecot's mailboxes need it
   trusted, so this would take an option, or a guess at the kind of mailbox.
-- Should a sender's words in Status or X-Status count as flags? Their capital letters do today, so
-  `X-Status: Delivered` marks a message as deleted, and a mail program may then purge it. The
-  alternative is to read only values that are all flag letters.
 - Should a doubtful separator line give a warning? An unquoted body line such as `From 10:00 until
   noon in 2020` splits its message and is dropped. A separator such as `From root`, one with a
   two-digit year, or one after a byte-order mark is missed, so two messages share a file.
@@ -35,6 +32,8 @@
 7. My mailbox is never changed.
 8. A message has P exactly when its header has the bit 1000 (hexadecimal) in X-Mozilla-Status, or the
    keyword `$Forwarded`.
+9. A Status or X-Status value with any character outside its list never changes a file's name or
+   folder.
 
 ## Other rules
 - The flag fields, which are removed, are Status, X-Status, X-Keywords, X-UID, X-IMAPbase,

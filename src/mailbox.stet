@@ -154,7 +154,7 @@ fn flags_in(fields: [u8]) -> mbox.Flags {
       for word in field.value.split_in(keyword_separators) {
         if not word.is_empty() { keywords.add(word.utf8_lossy()) }
       }
-    } else {
+    } else if not is_senders_status(field) {
       others.bytes.extend(field.raw)
     }
   }
@@ -164,6 +164,20 @@ fn flags_in(fields: [u8]) -> mbox.Flags {
 
 fn holds_keywords(field: mime.Field) -> Bool {
   field.name.equals_no_case_ascii("X-Keywords") or field.name.equals_no_case_ascii("X-Mozilla-Keys")
+}
+
+const status_characters = ascii_set("ROUNr \t\r\n")
+const x_status_characters = ascii_set("AFDT$ \t\r\n")
+
+// Mail programs write only those characters. extra/mbox would find flags in a word like Delivered.
+fn is_senders_status(field: mime.Field) -> Bool {
+  if field.name.equals_no_case_ascii("Status") {
+    not field.value.all(byte => status_characters.has(byte))
+  } else if field.name.equals_no_case_ascii("X-Status") {
+    not field.value.all(byte => x_status_characters.has(byte))
+  } else {
+    false
+  }
 }
 
 const blanks = ascii_set(" \t\r\n")

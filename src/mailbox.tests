@@ -149,7 +149,13 @@ table HeaderLine | text: Str                | letters: Str {
 // end.
 fn outcomes_of(message: Str) -> List<(Text, Text)> {
   model.header_sizes(message).map(size => {
-    present = HeaderLine.all.filter(line => message[..size].contains(line.text))
+    // The indented line's word spoils a Status or X-Status field that it continues.
+    var header = message[..size].replace("\r", "")
+    for line in [HeaderLine.status, :x_status] {
+      header = header.replace("{line.text}\n{HeaderLine.indented.text}", "")
+    }
+
+    present = HeaderLine.all.filter(line => header.contains(line.text))
     letters = present.map(line => line.letters).sorted().join("")
     (model.without_flag_fields(message, size).utf8_lossy(), letters)
   })
