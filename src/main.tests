@@ -9,7 +9,7 @@ import server/scenarios {
 }
 import ./model
 import ./progress { Progress }
-import ./samples { folder_data, mbox_of }
+import ./samples { folder_data, mbox_of, separator }
 
 // With batches this small, a few messages are enough to fill several.
 fn main_in_pairs() -> u8 { run(BatchLimits { messages: 2 }) }
@@ -165,13 +165,54 @@ test "the second status field, a line in the body and a value that isn't a numbe
 }
 
 test "the forwarded bit is read in either case, folded or not, and with CR LF" with scenarios {
-  separator = "From - Mon Mar 04 10:00:00 2019\r\n"
+  from_line = "From - Mon Mar 04 10:00:00 2019\r\n"
   texts = ["Subject: lower\r\n\r\nb\r\n", "Subject: folded\r\n\r\nb\r\n"]
-  contents = "{separator}x-mozilla-status:1001\r\n{texts[0]}\r\n"
-    + "{separator}X-Mozilla-Status:\r\n 1001\r\n{texts[1]}\r\n"
+  contents = "{from_line}x-mozilla-status:1001\r\n{texts[0]}\r\n"
+    + "{from_line}X-Mozilla-Status:\r\n 1001\r\n{texts[1]}\r\n"
   with_mailbox(contents, () => {
     expect run_command("in out") == CommandResult { stdout: "2 messages written\n" }
     expect stored() == texts.map(text => Stored { folder: "cur", letters: "PS", text })
+  })
+}
+
+test "a sender's Content-Length doesn't merge Thunderbird's messages" with scenarios {
+  contents = [
+    "X-Mozilla-Status: 0009\nSubject: one\nContent-Length: 83\n\nfirst\n",
+    "X-Mozilla-Status: 0000\nSubject: two\n\nsecond\n",
+    "X-Mozilla-Status: 0001\nSubject: three\n\nthird\n",
+  ]
+    .map(text => "From - Mon Mar 04 10:00:00 2019\n{text}\n")
+    .join("")
+
+  with_mailbox(contents, () => {
+    expect run_command("in out") == CommandResult { stdout: "3 messages written\n" }
+    expect stored() == [
+      Stored { folder: "cur", letters: "ST", text: "Subject: one\n\nfirst\n" },
+      Stored { folder: "new", letters: "", text: "Subject: two\n\nsecond\n" },
+      Stored { folder: "cur", letters: "S", text: "Subject: three\n\nthird\n" },
+    ]
+  })
+}
+
+fn from_gmail(number: Int, text: Str) -> Text {
+  "From 165000000000000000{number}@xxx Mon Jan 06 12:00:00 +0000 2020\n{text}\n"
+}
+
+test "Content-Length is ignored under Gmail's separators, and trusted under others" with scenarios {
+  body = "See this:\n\n{separator}Subject: inner\n\nb\n"
+  contents = from_gmail(1, "Subject: one\nContent-Length: 86\n\n>From me\n")
+    + from_gmail(2, "Subject: two\n\nb\n")
+    + from_gmail(3, "Subject: three\n\nb\n")
+    + mbox_of(["Subject: outer\nContent-Length: 75\n\n{body}", "Subject: last\n\nb\n"])
+  with_mailbox(contents, () => {
+    expect run_command("in out") == CommandResult { stdout: "5 messages written\n" }
+    expect stored().map(file => file.text) == [
+      "Subject: one\n\nFrom me\n",
+      "Subject: two\n\nb\n",
+      "Subject: three\n\nb\n",
+      "Subject: outer\n\n{body}",
+      "Subject: last\n\nb\n",
+    ]
   })
 }
 
