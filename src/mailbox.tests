@@ -247,6 +247,56 @@ test "a wrong Content-Length field swallows nothing" {
   ])) == ["To: b\n\nx\n", "To: c\n\n{"y".repeat(50)}\n"]
 }
 
+// Separator lines, and whether the programs that write each also write Content-Length.
+table Separator | text: Str                                       | is_trusted: Bool {
+  mutt          | "From ann@example.org Thu Jan  2 03:04:05 2020" | true
+  address       | "From bob@example.org"                          | true
+  dashed        | "From -x Thu Jan  2 03:04:05 2020"              | true
+  later_dash    | "From ann - Thu Jan  2 03:04:05 2020"           | true
+  no_digits     | "From @xxx Thu Jan  2 03:04:05 2020"            | true
+  letter        | "From 1a@xxx Thu Jan  2 03:04:05 2020"          | true
+  domain        | "From 1@xxx.org Thu Jan  2 03:04:05 2020"       | true
+  thunderbird   | "From - Mon Mar 04 10:00:00 2019"               | false
+  dash          | "From -"                                        | false
+  spaced        | "From  -\tx"                                    | false
+  nothing       | "From "                                         | false
+  blank         | "From  "                                        | false
+  gmail         | "From 16500001@xxx Mon Jan 06 12:00:00 +0000 2020" | false
+  undated       | "From 1@xxx"                                    | false
+}
+
+test "a message's own separator alone decides whether its Content-Length is trusted" {
+  own = each(Separator.all)
+  other = each(Separator.mutt, :thunderbird).text
+  ending = each("\n", "\r\n")
+  (above, earlier): (Text, List<Text>) =
+    each(("", []), ("\n \n", []), ("{other}\nTo: a\n\n", ["To: a\n"]))
+
+  body = ">From me\n\n{other}\nTo: c\n".replace("\n", ending)
+  contents = "{above}{own.text}\nContent-Length: {body.size}\n\n".replace("\n", ending)
+    + body
+    + "\n{other}\nTo: d\n".replace("\n", ending)
+  texts: List<Text> = if own.is_trusted {
+    ["\n>From me\n\n{other}\nTo: c\n"]
+  } else {
+    ["\nFrom me\n", "To: c\n"]
+  }
+
+  expect texts_in(contents)
+    == (earlier + texts + ["To: d\n"]).map(text => text.replace("\n", ending))
+}
+
+test "under Thunderbird's separator, no length moves the end of a message, wherever a read ends" {
+  line = Separator.thunderbird.text
+  var contents = "", texts = List<Text>()
+  for length in 0..3000 {
+    contents.add("{line}\nContent-Length: {length % 400}\n\n>From {length}\n\n")
+    texts.push("\nFrom {length}\n")
+  }
+
+  expect texts_in("\n".repeat(each(0..70)) + contents) == texts
+}
+
 test "a batch ends at either limit, where the next message begins" {
   size = mbox_of(["To: b\n"]).size
   limits = each(BatchLimits { messages: 2 }, BatchLimits { bytes: size + 1 })
