@@ -4,10 +4,6 @@
 - Should the progress have a checksum of its own? Damage that leaves it well formed, such as a changed
   digit, can't be told from real progress today, and could skip or repeat mail. A checksum would
   change the saved format, so that older builds would refuse it.
-- Should Content-Length be ignored in mailboxes that don't rely on it, such as Thunderbird's? There
-  it's the sender's field. One that happens to end at a later separator line puts several messages in
-  one file, with no warning, and many wrong ones slow a run. Mutt's and Dovecot's mailboxes need it
-  trusted, so this would take an option, or a guess at the kind of mailbox.
 - Should a doubtful separator line give a warning? An unquoted body line such as `From 10:00 until
   noon in 2020` splits its message and is dropped. A separator such as `From root`, one with a
   two-digit year, or one after a byte-order mark is missed, so two messages share a file.
@@ -54,8 +50,7 @@
 - The `>` that an mbox adds to lines that begin with `From ` isn't part of a message's bytes, and is
   taken off (mboxrd). A mailbox that didn't quote lines which already had a `>` (mboxo) loses one
   from those.
-- A Content-Length field that ends exactly at a separator line is trusted, as mutt and Dovecot
-  require, and that body's `>From ` lines are left alone.
+- Where a Content-Length field is trusted, that body's `>From ` lines are left alone.
 - A file's modification time is the date on its separator line, if that has one.
 - New files and folders are private to the user.
 - The mailbox has to be a regular file. It isn't locked, and a run stops if it changes meanwhile.

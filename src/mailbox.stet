@@ -6,6 +6,7 @@ import extra/mbox
 import extra/mime
 import ./flag_fields
 import ./names
+import ./splitter { Splitter }
 
 // A message as it's to be stored, without its flag fields.
 pub data Mail { bytes: List<u8>, flags: mbox.Flags, received_at: Moment? = none }
@@ -49,36 +50,25 @@ pub fn Mailbox.checksums(self, sizes: [Size]) -> Map<Size, u64> {
 // comes after those.
 pub fn Mailbox.has_message_at(self, start: Size) -> Bool {
   claim if succeeds and result { start < @size() }
-  claim if succeeds and not result { start == @size() or mbox.Reader.next returned none }
+  claim if succeeds and not result { start == @size() or Splitter.next returned none }
 
   var rest = @batches(start, @size(), BatchLimits {})
-  start < @size() and rest.next_message() is not none
+  start < @size() and rest.splitter.next() is not none
 }
 
-pub type Batches {
-  mailbox: read Mailbox,
-  input: io.Reader,
-  parser: mbox.Reader,
-  start: Size,
-  limits: BatchLimits,
-}
+pub type Batches { mailbox: read Mailbox, splitter: Splitter, limits: BatchLimits }
 
 // Reads the bytes from `start`, where a message begins, up to `end`.
 pub fn Mailbox.batches(self, start: Size, end: Size, limits: BatchLimits) -> Batches {
   require start <= end
-  claim result.offset() == start
-  claim io.File.reader(at: start, max_bytes: end - start) returned _
+  claim if succeeds {
+    result.offset() == start and Splitter.new(start: start, end: end) returned _
+  }
 
-  var parser = mbox.Reader.new()
-
-  // Every message fits in this. With no limit at all, an absurd Content-Length field would make the
-  // parser hold the rest of the mailbox in memory.
-  parser.max_message_bytes = end
-  input = @file.reader(at: start, max_bytes: end - start)
-  Batches { mailbox: self, input, parser, start, limits }
+  Batches { mailbox: self, splitter: Splitter.new(@file, start, end), limits }
 }
 
-fn Batches.offset(self) -> Size { @start + @parser.offset() }
+fn Batches.offset(self) -> Size { @splitter.offset() }
 
 // Returns none at the end. A batch has no mail if there was only folder data or empty lines.
 pub fn Batches.next(edit self) -> Batch? {
@@ -89,14 +79,14 @@ pub fn Batches.next(edit self) -> Batch? {
 
   // Nothing is left behind at the end.
   claim if succeeds and result is none {
-    messages_read().is_empty() and mbox.Reader.next returned none
+    messages_read().is_empty() and Splitter.next returned none
   }
 
   claim if succeeds { Mailbox.fail_if_changed returned _ }
 
   first = @offset()
   var mail = List<Mail>(), has_read_any = false
-  while @next_message() is some(message) {
+  while @splitter.next() is some(message) {
     invariant mail == mail_among(messages_read(), first == 0)
     invariant has_read_any != messages_read().is_empty()
 
@@ -111,17 +101,15 @@ pub fn Batches.next(edit self) -> Batch? {
   if has_read_any or @offset() != first { Batch { mail, end: @offset() } } else { none }
 }
 
-// The messages that the parser has returned during this call.
+// The messages that the splitter has returned during this call.
 spec fn messages_read() -> [mbox.Message] {
-  mbox.Reader.next.calls.filter_map(call => call.result else none)
+  Splitter.next.calls.filter_map(call => call.result else none)
 }
 
 spec fn mail_among(messages: [mbox.Message], is_at_top: Bool) -> [Mail] {
   has_folder_data = is_at_top and messages.size > 0 and is_folder_data(messages[0])
   messages[if has_folder_data { 1 } else { 0 }..].map(message => to_mail(message))
 }
-
-fn Batches.next_message(edit self) -> mbox.Message? { @parser.next(() => @input.next()) }
 
 // A folder's X-IMAP field begins with two numbers. extra/mbox accepts any value, even a sender's.
 fn is_folder_data(message: mbox.Message) -> Bool {
