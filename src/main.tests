@@ -216,6 +216,29 @@ test "Content-Length is ignored under Gmail's separators, and trusted under othe
   })
 }
 
+test "body lines that only look like separators stay in their message" with scenarios {
+  text = "Subject: a\n\nA note\nFrom bob@example.org\nand another\n\nFrom - Bob\n\n"
+    + "We are open\nFrom 10:00 until noon in 2020\nas usual.\n"
+  with_mailbox(mbox_of([text]), () => {
+    expect run_command("in out") == CommandResult { stdout: "1 message written\n" }
+    expect stored() == [Stored { folder: "new", letters: "", text }]
+  })
+}
+
+test "a separator needs only a date or a header after it" with scenarios {
+  contents = "From -\nSubject: 1\n\nb\n\nFrom bob@example.org\nSubject: 2\n\nb\n\n"
+    + "From \nSubject: 3\n\nb\n\nFrom root\nSubject: still 3\n\n{separator}\nNo header.\n\n"
+  with_mailbox(contents, () => {
+    expect run_command("in out") == CommandResult { stdout: "4 messages written\n" }
+    expect stored().map(file => file.text) == [
+      "Subject: 1\n\nb\n",
+      "Subject: 2\n\nb\n",
+      "Subject: 3\n\nb\n\nFrom root\nSubject: still 3\n",
+      "\nNo header.\n",
+    ]
+  })
+}
+
 test "mistakes are reported" with scenarios {
   with_mailbox(sample, () => {
     write_file("letter", "Dear Ann\n")
