@@ -297,6 +297,104 @@ test "under Thunderbird's separator, no length moves the end of a message, where
   expect texts_in("\n".repeat(each(0..70)) + contents) == texts
 }
 
+// Lines that a mailbox could have. Some look like separators, and some begin a field.
+table StoredLine | text: Str                           | is_like: Bool | is_dated: Bool | is_field: Bool {
+  dated          | "From a@b Thu Jan  2 03:04:05 2020" | true          | true           | false
+  no_such_day    | "From a@b Thu Feb 31 03:04:05 2020" | true          | false          | false
+  dash           | "From - Bob"                        | true          | false          | false
+  root           | "From root"                         | false         | false          | false
+  quoted         | ">From a@b"                         | false         | false          | false
+  tilde          | "~rom - Bob"                        | false         | false          | false
+  field          | "From:a"                            | false         | false          | true
+  spaced         | "To : a"                            | false         | false          | false
+  empty          | ""                                  | false         | false          | false
+}
+
+// Returns the messages in these lines, which come after a mailbox's first separator.
+fn texts_among(lines: [StoredLine], ending: Str) -> List<Text> {
+  var messages: List<List<StoredLine>> = [[]]
+  for i, line in lines {
+    if line.is_like and (line.is_dated or lines.get(i + 1)?.is_field == true) {
+      messages.push([])
+    } else {
+      messages[messages.size - 1].push(line)
+    }
+  }
+
+  messages.map(message => {
+    kept = if message.last() == :empty { message[..message.size - 1] } else { message[..] }
+    kept.map(line => "{line.text.trim_prefix(">")}{ending}").join("")
+  })
+}
+
+fn stored_as(lines: [StoredLine], ending: Str) -> Text {
+  lines.map(line => "{line.text}{ending}").join("")
+}
+
+test "whatever lines a mailbox has, each is a separator by the rule or is in one message" {
+  ending = each("\n", "\r\n")
+  var choices: List<List<StoredLine>> = [[:dated]]
+  for _ in 0..4 {
+    choices = choices.flat_map(above => StoredLine.all.map(line => above + [line]))
+  }
+
+  lines = choices.join([])
+  contents = stored_as([:dash], ending) + stored_as(lines, ending)
+  found = texts_in(contents)
+  expected = texts_among(lines, ending)
+  for i in 0..min(found.size, expected.size) { expect (i, found[i]) == (i, expected[i]) }
+  expect found.size == expected.size
+}
+
+test "a mailbox is split by the rule, wherever reads end and wherever reading is resumed" (
+  lines: List<StoredLine>,
+  is_crlf: Bool,
+  padding: u8,
+) {
+  ending = if is_crlf { "\r\n" } else { "\n" }
+  contents = "\n".repeat(4096 - Int(padding)) + stored_as([StoredLine.dash] + lines, ending)
+  expected = texts_among(lines, ending)
+  batches = batches_of(contents, limits: BatchLimits { messages: 1 })
+  expect batches.map(batch => batch.mail[0].bytes.utf8_lossy()) == expected
+  for i, batch in batches { expect texts_in(contents, batch.end) == expected[i + 1..] }
+}
+
+test "an undated line is a separator just if a name without blanks and a colon come next" {
+  line = each("From ", "From -", "From bob@example.org", "From 10:00 until noon in 2020")
+  long = "x".repeat(200_000)
+  (next, is_field): (Text, Bool) = each(
+    ("a:", true),
+    ("Caf\u{e9}: a b\n", true),
+    ("{long}: a\n", true),
+    ("", false),
+    ("a", false),
+    (": a\n", false),
+    (" a: b\n", false),
+    ("a\t: b\n", false),
+    ("a\n:\n", false),
+    ("\r\nTo: a\n", false),
+    ("{long}\n", false),
+  )
+
+  expect texts_in("{separator}To: b\n\nb\n{line}\n{next}")
+    == if is_field { ["To: b\n\nb\n", next] } else { ["To: b\n\nb\n{line}\n{next}"] }
+}
+
+test "a line that isn't a separator neither ends a Content-Length nor begins a header" {
+  body = ">From a\n\n{separator}To: c\n"
+  expect texts_in(mbox_of(["Content-Length: {body.size}\n\n{body}From - Bob\n"]))
+    == ["\nFrom a\n", "To: c\nFrom - Bob\n"]
+
+  text = "To: b\n\nFrom a@b\nHello\nContent-Length: {body.size}\n\n"
+  expect texts_in(mbox_of([text + body])) == ["{text}From a\n", "To: c\n"]
+}
+
+test "a body that's taken as it's stored keeps every kind of line" {
+  body = stored_as(StoredLine.all.map(line => line), "\n")
+  expect texts_in(mbox_of(["Content-Length: {body.size}\n\n{body}", "~\nFrom -\n"]))
+    == ["\n{body}", "~\nFrom -\n"]
+}
+
 test "a batch ends at either limit, where the next message begins" {
   size = mbox_of(["To: b\n"]).size
   limits = each(BatchLimits { messages: 2 }, BatchLimits { bytes: size + 1 })

@@ -299,7 +299,12 @@ test "a mailbox that has been rewritten, cut or continued in mid-message is refu
     expect run_command("in out").exit_code == 0
     write_file(
       "in",
-      each(sample.replace("five", "nine"), mbox_of([folder_data]), sample + "More\n"),
+      each(
+        sample.replace("five", "nine"),
+        mbox_of([folder_data]),
+        sample + "More\n",
+        sample + "From - Bob\nMore\n",
+      ),
     )
     expect run_command("in out") == failure("in: {changed_advice}")
     expect stored() == sample_files
