@@ -4,9 +4,6 @@
 - Should the progress have a checksum of its own? Damage that leaves it well formed, such as a changed
   digit, can't be told from real progress today, and could skip or repeat mail. A checksum would
   change the saved format, so that older builds would refuse it.
-- Should a doubtful separator line give a warning? An unquoted body line such as `From 10:00 until
-  noon in 2020` splits its message and is dropped. A separator such as `From root`, one with a
-  two-digit year, or one after a byte-order mark is missed, so two messages share a file.
 - Should folder data also need its usual subject, "DON'T DELETE THIS MESSAGE"? Today real mail at the
   top is skipped if its sender put two numbers in an X-IMAP field. With that rule, folder data that
   has another subject would be converted as mail.
@@ -50,6 +47,8 @@
 - The `>` that an mbox adds to lines that begin with `From ` isn't part of a message's bytes, and is
   taken off (mboxrd). A mailbox that didn't quote lines which already had a `>` (mboxo) loses one
   from those.
+- A line that README.md's rule makes body text doesn't count as a separator for Content-Length either.
+  If added text begins with one, the last message has grown, and the mailbox is refused as changed.
 - Where a Content-Length field is trusted, that body's `>From ` lines are left alone.
 - A file's modification time is the date on its separator line, if that has one.
 - New files and folders are private to the user.

@@ -552,6 +552,22 @@ fn has_folders_numbers(message: [u8]) -> Bool {
   value.words().list() is [first, second, ..] and (first + second).all(byte => byte is '0'..='9')
 }
 
+// Quotes each line after the first that extra/mbox takes for a separator, though it has no date and
+// no field after it.
+fn with_doubtful_lines_quoted(contents: [u8]) -> List<u8> {
+  lines = contents.split('\n').list()
+  var quoted = List<List<u8>>()
+  for i, line in lines {
+    is_undated = mbox.parse(concat([separator, line])) is [_, second] and second.received_at is none
+    has_field = lines.get(i + 1) is some(next)
+      and next.cut(':') is (name, some(_))
+      and not (name.is_empty() or name.has(' ') or name.has('\t'))
+    quoted.push(concat([if i > 0 and is_undated and not has_field { ">" } else { "" }, line]))
+  }
+
+  quoted.join("\n".bytes)
+}
+
 test "a damaged mailbox is converted or refused, just as it's read whole" (
   position: u16,
   new_byte: u8?,
@@ -562,7 +578,7 @@ test "a damaged mailbox is converted or refused, just as it's read whole" (
 
   with_mailbox(contents, () => {
     exit_code = run_command("in out").exit_code
-    var messages = mbox.parse(contents) catch _ {
+    var messages = mbox.parse(with_doubtful_lines_quoted(contents)) catch _ {
       expect exit_code == 1
       return
     }

@@ -13,11 +13,11 @@ pub fn Splitter.new(file: io.File, start: Size, end: Size) -> Splitter {
 
   var screen = Screen { input: file.reader(at: start, max_bytes: end - start) }
   first = screen.find_first_line()
-  first_end = screen.line_end(first)
+  screen.first_line = start + first
+  if start > 0 and screen.is_doubtful(first) { fail mbox.FormatError {} }
 
   var parser = mbox.Reader.new()
-  parser.trusts_content_length =
-    not keeps_senders_lengths(screen.input.buffered()[first..first_end])
+  parser.trusts_content_length = not screen.keeps_senders_length(first)
 
   // Every message fits in this. With no limit at all, an absurd Content-Length field would make the
   // parser hold the rest of the mailbox in memory.
@@ -33,7 +33,8 @@ pub fn Splitter.next(edit self) -> mbox.Message? {
   claim mbox.Reader.next.calls.size == 1
   claim if succeeds { (result is none) == (mbox.Reader.next returned none) }
 
-  message = try @parser.next(() => @screen.next())
+  var message = try @parser.next(() => @screen.next())
+  @screen.unmask(edit message.bytes)
 
   // The parser has read the next separator, to find where this message ends.
   while @screen.untrusted.first() is some(at) and at < @offset() {
@@ -44,32 +45,29 @@ pub fn Splitter.next(edit self) -> mbox.Message? {
   message
 }
 
-// Whether this is Thunderbird's separator or Gmail's. They store a message as it was sent, so any
-// Content-Length field in it is the sender's.
-fn keeps_senders_lengths(line: [u8]) -> Bool {
-  rest = line.strip_prefix("From ") else return false
-  word = rest.words().first() else return true
-  if word == "-".bytes { return true }
-  word.strip_suffix("@xxx") is some(id) and not id.is_empty() and id.all(byte => byte.is_digit())
-}
-
-// What the parser reads from.
+// What the parser reads from. A line that it would wrongly take for a separator has its first byte
+// masked, which moves no offset and changes no body's length.
 type Screen {
   input: io.Reader,
+  first_line: Size = 0,  // the offset of the line that reading begins with, which is never masked
   is_mid_line: Bool = false,
+  masked: Deque<u8> = Deque(),       // the real first byte of each line that begins with `mask`
   untrusted: Deque<Size> = Deque(),  // the offsets of Thunderbird's and Gmail's separators
 }
 
+const mask: u8 = '~'
+
 fn Screen.next(edit self) -> List<u8>? {
   if @input.fill(1) == 0 { return none }
-  chunk = copy @input.buffered()
+  var chunk = copy @input.buffered()
   var at = if @is_mid_line { next_line(chunk, 0) } else { 0 }
   while at < chunk.size {
-    if chunk[at] == 'F' {
-      end = @line_end(at)
-      if keeps_senders_lengths(@input.buffered()[at..end]) {
-        @untrusted.push_back(@input.position() + at)
-      }
+    offset = @input.position() + at
+    if chunk[at] == mask or (chunk[at] == 'F' and offset != @first_line and @is_doubtful(at)) {
+      @masked.push_back(chunk[at])
+      chunk[at] = mask
+    } else if chunk[at] == 'F' and @keeps_senders_length(at) {
+      @untrusted.push_back(offset)
     }
 
     at = next_line(chunk, at)
@@ -78,6 +76,50 @@ fn Screen.next(edit self) -> List<u8>? {
   @is_mid_line = chunk.last() != '\n'
   @input.skip(chunk.size)
   chunk
+}
+
+// Each message has to come here, in order. The parser neither drops a line that begins with `mask`,
+// nor makes one.
+fn Screen.unmask(edit self, edit message: List<u8>) {
+  var at: Size = 0
+  while at < message.size and not @masked.is_empty() {
+    if message[at] == mask {
+      message[at] = @masked.pop_front() else panic("it isn't empty")
+    }
+
+    at = next_line(message, at)
+  }
+}
+
+// Whether the parser would take the line at this position in the input's buffer for a separator,
+// though it has no date, and no header field comes next.
+fn Screen.is_doubtful(edit self, at: Size) -> Bool {
+  end = @line_end(at)
+  if not @input.buffered()[at..end].starts_with("From ") { return false }
+  next_end = @line_end(end)
+  not begins_field(@input.buffered()[end..next_end])
+    and is_undated_separator(@input.buffered()[at..end])
+}
+
+const name_ends = ascii_set(": \t")
+
+fn begins_field(line: [u8]) -> Bool {
+  line.find_in(name_ends) is some(end) and end > 0 and line[end] == ':'
+}
+
+fn is_undated_separator(line: [u8]) -> Bool {
+  messages = mbox.parse(line) catch mbox.FormatError(_) { return false }
+  messages is [message] and message.received_at is none
+}
+
+// Whether the line at this position is Thunderbird's separator or Gmail's. They store a message as
+// it was sent, so any Content-Length field in it is the sender's.
+fn Screen.keeps_senders_length(edit self, at: Size) -> Bool {
+  end = @line_end(at)
+  rest = @input.buffered()[at..end].strip_prefix("From ") else return false
+  word = rest.words().first() else return true
+  if word == "-".bytes { return true }
+  word.strip_suffix("@xxx") is some(id) and not id.is_empty() and id.all(byte => byte.is_digit())
 }
 
 // Returns a position in the input's buffer, after any blanks that the parser would skip.
