@@ -83,6 +83,24 @@ test "mail at the top isn't lost because its sender added an X-IMAP field" with 
   })
 }
 
+test "a folder's numbers at the top make folder data only with its subject" with scenarios {
+  real = "X-IMAP: 1 2\nSubject: Real mail\n\nb\n"
+  folders = "From MAILER-DAEMON Fri Jul  8 12:08:34 2011\n"
+    + "Subject: DON'T DELETE THIS MESSAGE -- FOLDER INTERNAL DATA\n"
+    + "X-IMAP: 1310126914 0000000001\nStatus: RO\n\n"
+    + "This text is part of the internal format of your mail folder.\n\n"
+  next = "Subject: next\n\nb\n"
+  (top, stdout, texts): (Text, Text, List<Text>) = each(
+    (mbox_of([real]), "2 messages written\n", [real, next]),
+    (folders, "1 message written\n", [next]),
+  )
+
+  with_mailbox(top + mbox_of([next]), () => {
+    expect run_command("in out") == CommandResult { stdout }
+    expect stored().map(file => file.text) == texts
+  })
+}
+
 test "a sender's words in Status and X-Status give no flags" with scenarios {
   cases = [
     ("X-Status: Delivered\n", "new", ""),
