@@ -218,12 +218,27 @@ table ImapValue | text: Str                         | is_folders: Bool {
   later         | " uid 1578 3"                     | false
 }
 
-test "the message at the top is only skipped if its header has a folder's numbers" {
+// Fields that could follow it, and whether each gives the subject of folder data.
+table Subject | text: Str                                        | is_folders: Bool {
+  usual       | "Subject: DON'T DELETE THIS MESSAGE -- FOLDER INTERNAL" | true
+  bare        | "subject:Don't delete this message"              | true
+  folded      | "Subject:\n DON'T DELETE\n THIS MESSAGE"         | true
+  second      | "Subject: s\nSubject: DON'T DELETE THIS MESSAGE" | true
+  other       | "Subject: s"                                     | false
+  short       | "Subject: DON'T DELETE THIS MESSAG"              | false
+  reply       | "Subject: Re: DON'T DELETE THIS MESSAGE"         | false
+  misnamed    | "X-Subject: DON'T DELETE THIS MESSAGE"           | false
+  in_body     | "\nSubject: DON'T DELETE THIS MESSAGE"           | false
+}
+
+test "the message at the top is only skipped if its header has a folder's numbers and subject" {
   value = each(ImapValue.all)
+  subject = each(Subject.all)
   name = each("X-IMAP", "x-imap ", "X-IMAP-Host")
   (above, is_in_header) = each(("", true), ("To: b\n", true), ("X-IMAP: no\n\n", false))
-  text = "{above}{name}:{value.text}\nSubject: s\n\nb\n".replace("\n", each("\n", "\r\n"))
-  is_folder_data = value.is_folders and name != "X-IMAP-Host" and is_in_header
+  text = "{above}{name}:{value.text}\n{subject.text}\n\nb\n".replace("\n", each("\n", "\r\n"))
+  is_folder_data =
+    value.is_folders and subject.is_folders and name != "X-IMAP-Host" and is_in_header
   expect texts_in(mbox_of([text, "To: c\n"]))
     == if is_folder_data { ["To: c\n"] } else { [text, "To: c\n"] }
 }
