@@ -4,9 +4,6 @@
 - Should the progress have a checksum of its own? Damage that leaves it well formed, such as a changed
   digit, can't be told from real progress today, and could skip or repeat mail. A checksum would
   change the saved format, so that older builds would refuse it.
-- Should folder data also need its usual subject, "DON'T DELETE THIS MESSAGE"? Today real mail at the
-  top is skipped if its sender put two numbers in an X-IMAP field. With that rule, folder data that
-  has another subject would be converted as mail.
 - Should a shorter or changed copy of a converted mailbox, at a new path, be refused? Today its mail
   is written again, with no warning. Recognizing it would take more saved progress, such as a
   checksum of each message.
@@ -38,8 +35,6 @@
   field is repeated, the flags of each count.
 - The flags of all of a message's flag fields are added together, even where they disagree.
 - Keywords other than `$Forwarded` are left out, with one warning in each run.
-- Folder data is a message at the top of the mailbox whose `X-IMAP` field begins with two numbers.
-  Any sender can add that field, so with another value, or further down, it's converted as mail.
 - A message goes in new if it has no flag letter and isn't marked as old, and otherwise in cur.
 - Names in new have an info suffix too, and so end in `:2,`.
 - A resumed run's names have the process id of the run that began the conversion.

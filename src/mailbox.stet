@@ -111,11 +111,21 @@ spec fn mail_among(messages: [mbox.Message], is_at_top: Bool) -> [Mail] {
   messages[if has_folder_data { 1 } else { 0 }..].map(message => to_mail(message))
 }
 
-// A folder's X-IMAP field begins with two numbers. extra/mbox accepts any value, even a sender's.
+// extra/mbox accepts any message with an X-IMAP field, even a sender's.
 fn is_folder_data(message: mbox.Message) -> Bool {
-  mime.Headers.parse(message.bytes).get_all("X-IMAP").any(value => {
+  header = mime.Headers.parse(message.bytes)
+  has_folders_numbers(header) and has_folders_subject(header)
+}
+
+fn has_folders_numbers(header: mime.Headers) -> Bool {
+  header.get_all("X-IMAP").any(value => {
     value.words().list() is [validity, last_id, ..] and is_number(validity) and is_number(last_id)
   })
+}
+
+fn has_folders_subject(header: mime.Headers) -> Bool {
+  header.get_all("Subject")
+    .any(value => value.upper_ascii().starts_with("DON'T DELETE THIS MESSAGE"))
 }
 
 fn is_number(word: [u8]) -> Bool { word.all(byte => byte.is_digit()) }

@@ -564,10 +564,14 @@ test "matches a simple model" (messages: List<Drawn>, is_crlf: Bool) with scenar
   })
 }
 
-// Whether a message's first X-IMAP field still begins with two numbers.
-fn has_folders_numbers(message: [u8]) -> Bool {
-  value = mime.Headers.parse(message).get("X-IMAP") else []
-  value.words().list() is [first, second, ..] and (first + second).all(byte => byte is '0'..='9')
+// Whether a message's first X-IMAP field still begins with two numbers, and its subject is intact.
+fn has_folders_fields(message: [u8]) -> Bool {
+  header = mime.Headers.parse(message)
+  value = header.get("X-IMAP") else []
+  subject = header.get("Subject") else []
+  value.words().list() is [first, second, ..]
+    and (first + second).all(byte => byte is '0'..='9')
+    and subject.lower_ascii().starts_with("don't delete this message")
 }
 
 // Quotes each line after the first that extra/mbox takes for a separator, though it has no date and
@@ -601,7 +605,7 @@ test "a damaged mailbox is converted or refused, just as it's read whole" (
       return
     }
 
-    if messages.first() is some(top) and top.is_folder_data() and has_folders_numbers(top.bytes) {
+    if messages.first() is some(top) and top.is_folder_data() and has_folders_fields(top.bytes) {
       _ = messages.remove(0)
     }
 

@@ -29,7 +29,8 @@ def write_mailbox():
     """Returns the letters and the hash that each message's file should have."""
     expected = []
     with open("in", "wb") as mailbox:
-        mailbox.write(SEPARATOR + b"X-IMAP: 1578 0000000003\n\nNot mail.\n\n")
+        mailbox.write(SEPARATOR + b"X-IMAP: 1578 0000000003\n")
+        mailbox.write(b"Subject: DON'T DELETE THIS MESSAGE\n\nNot mail.\n\n")
         for number in range(MESSAGES):
             fields, letters = rng.choice(FLAGS)
             # One message is over the 256 MiB that the mbox reader would allow by default.
