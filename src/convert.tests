@@ -2,6 +2,7 @@ import io
 import json
 import system { FakeDisk }
 import unix { FakeProcess, FileControl }
+import ./maildir
 import ./samples { folder_data, mbox_of }
 
 with Fs, Disk, FileInfo, FileControl = FakeDisk.new(), Process = FakeProcess.new()
@@ -106,6 +107,28 @@ test "a change to a message that's in place, but past the saved progress, is not
 
   io.save("in", contents.replace("To: a", "To: z"))
   expect convert("in", "out", pairs) fails MailboxChanged {}
+}
+
+const progress_path = "out/mbox2maildir.json"
+
+// Leaves what a run that's killed after its first batch would, and returns that progress.
+fn stop_after_first_batch() -> Text {
+  io.save("in", contents)
+  expect convert("in", "out", pairs) == 5
+  for name in io.list_names("out/new")[1..] { io.remove("out/new/{name}") }
+  written = Disk.write_at.calls.map(call => call.args.data.utf8_lossy())
+  saved = written.first_where(text => text.contains(`"count":2`)) else panic("a batch was saved")
+  io.save(progress_path, saved)
+  saved
+}
+
+test "progress with a changed offset or count, which would skip or repeat mail, is refused" {
+  saved = stop_after_first_batch()
+  size = mbox_of(["To: c\n"]).size
+  offset = contents.size - 3 * size
+  (moved, count) = each((offset + size, 2), (offset, 1), (0, 2))
+  io.save(progress_path, saved.replace("{offset},\"count\":2", "{moved},\"count\":{count}"))
+  expect convert("in", "out", pairs) fails maildir.DamagedProgress { .. }
 }
 
 test "a file is dated by its separator line, or else when it's written" {
