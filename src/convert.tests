@@ -131,6 +131,18 @@ test "progress with a changed offset or count, which would skip or repeat mail, 
   expect convert("in", "out", pairs) fails maildir.DamagedProgress { .. }
 }
 
+test "whichever byte of the progress is changed, it's refused or means the same" {
+  saved = stop_after_first_batch()
+  target = Maildir.open("out")
+  intact = target.load_progress()
+  at = each(0..saved.size)
+  for byte in 0..256 {
+    Fs.files[progress_path] = concat([saved.bytes[..at], [u8(byte)], saved.bytes[at + 1..]])
+    loaded = target.load_progress() catch maildir.DamagedProgress(_) { continue }
+    expect loaded == intact
+  }
+}
+
 test "a file is dated by its separator line, or else when it's written" {
   io.save("in", mbox_of(["To: a\n"]) + "From - \nTo: b\n")
   expect convert("in", "out", pairs) == 2
