@@ -1,9 +1,6 @@
 # Notes
 
 ## Open questions
-- Should the progress have a checksum of its own? Damage that leaves it well formed, such as a changed
-  digit, can't be told from real progress today, and could skip or repeat mail. A checksum would
-  change the saved format, so that older builds would refuse it.
 - Should a shorter or changed copy of a converted mailbox, at a new path, be refused? Today its mail
   is written again, with no warning. Recognizing it would take more saved progress, such as a
   checksum of each message.
@@ -24,6 +21,7 @@
    keyword `$Forwarded`.
 9. A Status or X-Status value with any character outside its list never changes a file's name or
    folder.
+10. One damaged byte in the progress never makes a run skip or repeat mail.
 
 ## Other rules
 - The flag fields, which are removed, are Status, X-Status, X-Keywords, X-UID, X-IMAPbase,
@@ -59,4 +57,4 @@
   Changed contents at a new path count as another mailbox. So does a shorter copy of one that has
   been converted, and a run on the longer one doesn't carry on with it.
 - Several mailboxes can go into one maildir. Runs on the same maildir wait for each other.
-- Damaged progress stops the run, and is never replaced.
+- Damaged progress stops the run, and is never replaced. Any edit to it counts as damage.

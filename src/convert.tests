@@ -4,6 +4,7 @@ import system { FakeDisk }
 import unix { FakeProcess, FileControl }
 import ./maildir
 import ./samples { folder_data, mbox_of }
+import ./seal
 
 with Fs, Disk, FileInfo, FileControl = FakeDisk.new(), Process = FakeProcess.new()
 
@@ -20,9 +21,13 @@ fn was_moved(stamp: Stamp, count: Size) -> Bool {
   })
 }
 
+fn progress_in(written: [u8]) -> Progress? {
+  json.try_decode<Progress>((try seal.unwrap(written)).utf8_lossy())
+}
+
 // Whether these bytes are progress that points past a message whose file hasn't been moved.
 fn is_premature(written: [u8]) -> Bool {
-  progress = json.try_decode<Progress>(written.utf8_lossy()) else return false
+  progress = progress_in(written) else return false
   progress.conversions.any(conversion => {
     for count in 1..=messages_before(conversion.offset) {
       if not was_moved(conversion.stamp, count) { return true }
@@ -33,8 +38,7 @@ fn is_premature(written: [u8]) -> Bool {
 }
 
 fn saved_counts() -> List<Size> {
-  saves =
-    Disk.write_at.calls.filter_map(call => json.try_decode<Progress>(call.args.data.utf8_lossy()))
+  saves = Disk.write_at.calls.filter_map(call => progress_in(call.args.data))
   saves.map(progress => progress.conversions[0].count)
 }
 

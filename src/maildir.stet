@@ -6,6 +6,7 @@ import system
 import tasks
 import ./names { Stamp }
 import ./progress { Progress }
+import ./seal
 
 // Mail programs take a name that begins with a dot for a subfolder, and ignore this one.
 const progress_name = "mbox2maildir.json"
@@ -32,18 +33,28 @@ pub fn Maildir.open(path: Path) -> Maildir {
 }
 
 pub fn Maildir.load_progress(self) -> Progress {
-  saved = @root.read(progress_name) catch io.Error { reason: :missing, .. } { return Progress {} }
-  json.decode_saved<Progress>(saved) catch e {
-    fail DamagedProgress { path: @root.name_of(progress_name), problem: "{e}" }
+  // What's in the file is only believed once its checksum has been checked.
+  claim before json.decode_saved(source) {
+    any io.Folder.read(_, path) returned saved {
+      path == "mbox2maildir.json" and seal.unwrap(saved) == some(source)
+    }
   }
+
+  saved = @root.read(progress_name) catch io.Error { reason: :missing, .. } { return Progress {} }
+  path = @root.name_of(progress_name)
+  intact = seal.unwrap(saved)
+    else fail DamagedProgress { path, problem: "its checksum doesn't match" }
+  json.decode_saved<Progress>(intact) catch e { fail DamagedProgress { path, problem: "{e}" } }
 }
 
 pub fn Maildir.save_progress(self, progress: Progress) {
   claim never uses files except [io.Folder.save]
   claim before io.Folder.save(_, path, _, _, durable) { path == "mbox2maildir.json" and durable }
-  claim if succeeds { io.Folder.save(data: json.encode(progress).bytes) returned _ }
+  claim if succeeds {
+    io.Folder.save(data: seal.wrap(json.encode(progress))) returned _
+  }
 
-  @root.save(progress_name, json.encode(progress))
+  @root.save(progress_name, seal.wrap(json.encode(progress)))
 }
 
 // Returns the counts in the names of a conversion's files in new and cur. A listing can miss a file

@@ -10,6 +10,7 @@ import server/scenarios {
 import ./model
 import ./progress { Progress }
 import ./samples { folder_data, mbox_of, separator }
+import ./seal
 
 // With batches this small, a few messages are enough to fill several.
 fn main_in_pairs() -> u8 { run(BatchLimits { messages: 2 }) }
@@ -364,6 +365,27 @@ test "progress that has been cut short anywhere is refused, and left as it is" w
   })
 }
 
+test "progress with no checksum, as older builds saved it, is read and then gets one"
+    with scenarios {
+  texts = List.filled_by(3, i => "Subject: {i + 1}\n\nb\n")
+  with_mailbox(mbox_of(texts.map(text => text[..])), () => {
+    write_file(
+      "out/mbox2maildir.json",
+      `{"conversions":[{"paths":["/mail/Inbox"],"stamp":{"seconds":1799312880,"pid":4242,`
+        + `"nonce":6848912500863457350,"host":"myhost"},"end":183,"checksum":3871612285812149573,`
+        + `"offset":61,"count":1}]}`,
+    )
+    write_file("out/new/1799312880.P4242R5f0c39a1e7b2d846Q0000001.myhost:2,", texts[0])
+    expect run_command("in out") == CommandResult { stdout: "2 messages written\n" }
+    expect stored().map(file => file.text) == texts
+
+    saved = read_file("out/mbox2maildir.json") else panic("the run saved it")
+    write_file("out/mbox2maildir.json", saved.replace(`"offset":183`, `"offset":122`))
+    expect run_command("in out")
+      == failure("out/mbox2maildir.json: the progress is damaged: its checksum doesn't match")
+  })
+}
+
 test "a mailbox that's inside its maildir isn't changed" with scenarios {
   path = each("out/in", "out/tmp/in", "out/mbox2maildir.json")
   scenarios.run(main_in_pairs, autostart: false, files: [(path, sample)], () => {
@@ -410,10 +432,10 @@ test "two runs at once write each message once" with scenarios {
 // Makes a finished run of one batch look as if it had been killed just before its last save.
 fn undo_last_save() {
   saved = read_file("out/mbox2maildir.json") else panic("the run saved it")
-  var progress = json.decode_saved<Progress>(saved)
+  var progress = json.decode_saved<Progress>(seal.unwrap(saved) else panic("it's intact"))
   progress.conversions[0].offset = 0
   progress.conversions[0].count = 0
-  write_file("out/mbox2maildir.json", json.encode(progress))
+  write_file("out/mbox2maildir.json", seal.wrap(json.encode(progress)))
 }
 
 // Renames the first message's file, as a mail program would.

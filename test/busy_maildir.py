@@ -7,6 +7,7 @@ import json
 import os
 import subprocess
 import time
+import zlib
 
 COMMAND = [os.environ["PROGRAM"], "in", "out"]
 MESSAGES = 1000  # one batch
@@ -19,10 +20,11 @@ with open("in", "w") as mailbox:
 # This is what a run leaves if it's killed just before its last save.
 subprocess.run(COMMAND, check=True, stdout=subprocess.DEVNULL)
 with open("out/mbox2maildir.json") as file:
-    progress = json.load(file)
+    progress = json.load(file)["progress"]
 progress["conversions"][0].update(offset=0, count=0)
 with open("out/mbox2maildir.json", "w") as file:
-    json.dump(progress, file)
+    text = json.dumps(progress)
+    file.write('{"crc32":"%08x","progress":%s}' % (zlib.crc32(text.encode()), text))
 
 paths = [entry.path for entry in os.scandir("out/cur")]
 for number in range(OTHER_FILES):
