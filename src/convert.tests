@@ -2,6 +2,8 @@ import io
 import json
 import system { FakeDisk }
 import unix { FakeProcess, FileControl }
+import xxh
+import extra/mbox
 import ./maildir
 import ./samples { folder_data, mbox_of }
 import ./seal
@@ -145,6 +147,55 @@ test "whichever byte of the progress is changed, it's refused or means the same"
     loaded = target.load_progress() catch maildir.DamagedProgress(_) { continue }
     expect loaded == intact
   }
+}
+
+// Leaves what a build from before the rules on senders' text would, if it had saved its progress
+// after `saved` messages, and had then put the files with these counts in place.
+fn stop_older_build(mailbox: Str, saved: Size, counts: [Size]) {
+  io.save("in", mailbox)
+  for folder in ["new", "cur"] { io.make_folders("out/{folder}") }
+  var input = io.reader("in"), parser = mbox.Reader.new(), count = 0, offset = 0
+  while parser.next(() => input.next()) is some(found) {
+    var message = found
+    if message.is_folder_data() { continue }
+    _ = message.take_flags()
+    count += 1
+    if count <= saved { offset = parser.offset() }
+    if count <= saved or counts.any(placed => placed == count) {
+      io.save("out/new/1.P2R0000000000000003Q{count.zero_pad(7)}.h:2,", message.bytes)
+    }
+  }
+
+  io.save(
+    progress_path,
+    `{"conversions":[{"paths":[],"stamp":{"seconds":1,"pid":2,"nonce":3,"host":"h"},`
+      + "\"end\":{mailbox.size},\"checksum\":{xxh.xxh64(mailbox)},"
+      + "\"offset\":{offset},\"count\":{min(saved, count)}}]}",
+  )
+}
+
+fn texts_in_new() -> List<Text> {
+  io.list_names("out/new").map(name => io.read_text("out/new/{name}"))
+}
+
+test "mail isn't skipped after a message that an older build split" {
+  split = "To: a\n\nFrom - Bob\nBye\n"
+  stop_older_build(mbox_of([split, "To: b\n", split]), 0, [1, 2])
+  expect convert("in", "out", pairs) == 2
+  expect texts_in_new() == ["To: a\n", "Bye\n", "To: b\n", split]
+}
+
+test "mail at the top that an older build skipped, but hadn't saved progress past, is written" {
+  top = "X-IMAP: 1 2\nTo: a\n"
+  stop_older_build(mbox_of([top, "To: b\n", "To: c\n"]), 0, [1])
+  expect convert("in", "out", pairs) == 2
+  expect texts_in_new() == [top, "To: b\n", "To: c\n"]
+}
+
+test "the rest of a message in which an older build stopped is written, with every line" {
+  stop_older_build(mbox_of(["To: a\n\nFrom - Bob\nBye\n", "To: b\n"]), 1, [])
+  expect convert("in", "out", pairs) == 2
+  expect texts_in_new() == ["To: a\n", "From - Bob\nBye\n", "To: b\n"]
 }
 
 test "a file is dated by its separator line, or else when it's written" {
