@@ -198,6 +198,55 @@ test "the rest of a message in which an older build stopped is written, with eve
   expect texts_in_new() == ["To: a\n", "From - Bob\nBye\n", "To: b\n"]
 }
 
+// Mail that an older build counted in the same way as this one, or in another.
+type Kind = plain | split | merged | numbered
+type Kinds = List<Kind> where 1 <= it.size <= 4
+
+fn Kind.holding(self, first: Str, second: Str) -> Text {
+  match self {
+    :plain => mbox_of(["To: {first}\n\n{second}\n"])
+    :split => mbox_of(["To: {first}\n\nFrom - Bob\n{second}\n"])
+    :numbered => mbox_of(["X-IMAP: 1 2\nTo: {first}\n\n{second}\n"])
+    :merged => {
+      body = "{first}\n\nFrom -\nTo: {second}\n"
+      "From -\nContent-Length: {body.size}\n\n{body}\n"
+    }
+  }
+}
+
+type Saved = Int where 0 <= it <= 2
+
+test "wherever an older build stopped, and then this one, no mail is skipped or repeated" (
+  kinds: Kinds,
+  saved: Saved,
+  placed: List<Count>,
+  failing: FailingChange,
+) {
+  words = List.filled_by(2 * kinds.size, i => "word{i}")
+  var mailbox = ""
+  for i, kind in kinds { mailbox.add(kind.holding(words[2 * i], words[2 * i + 1])) }
+
+  // The older build is stopped before the last message, which the new rules keep whole.
+  last = "To: z\n\nFrom - Zoe\nBye\n"
+  counted = mbox.parse(mailbox).size - if kinds[0] is :numbered { 1 } else { 0 }
+  counts = placed.filter(count => count <= counted).map(count => Size(count))
+  stop_older_build(mailbox + mbox_of([last]), Size(min(saved, counted)), counts)
+
+  Fs.failing_changes = [Fs.changes_tried + failing]
+  _ = convert("in", "out", pairs) catch io.Error(_) { 0 }
+  Fs.failing_changes = []
+  _ = convert("in", "out", pairs)
+
+  // What it had saved progress past isn't repaired.
+  is_top_lost = kinds[0] is :numbered and min(saved, counted) > 0
+  texts = texts_in_new()
+  for i, word in words {
+    expect texts.sum(text => text.count(word)) == if is_top_lost and i < 2 { 0 } else { 1 }
+  }
+
+  expect texts.last() == last
+}
+
 test "a file is dated by its separator line, or else when it's written" {
   io.save("in", mbox_of(["To: a\n"]) + "From - \nTo: b\n")
   expect convert("in", "out", pairs) == 2
