@@ -50,6 +50,9 @@
   recognize it.
 - A file of an interrupted run's last batch, which the progress doesn't cover yet, is written again
   if it leaves the maildir before the next run. Reading or flagging it is harmless.
+- What an older build converted isn't repaired. If it was interrupted, messages are split in its way
+  as far as its last file. If that ends in mid-message, the rest gets a file of its own. Mail at the
+  top that it took for folder data is written, with the count 0, unless it had saved progress past it.
 - A resumed run waits, and says so, until it can list new and cur without either changing. It goes by
   the folders' modification times.
 - A mailbox is known by its contents. A moved or copied one carries on, and mail that's added at its

@@ -1,4 +1,6 @@
 // Converts a mailbox into a maildir, carrying on from where an earlier run stopped.
+part catch_up
+
 import io
 import unix { Process }
 import extra/mbox
@@ -11,16 +13,20 @@ pub data NoHostName {}
 
 // Returns the number of messages that this run wrote.
 pub fn convert(from: Path, to: Path, limits: BatchLimits) -> Size {
-  claim never uses Maildir.save_progress except [Run.plan, Run.commit]
-  claim never uses Maildir.deliver except [Run.commit]
-  claim never uses Run.commit except [Run.finish]
+  claim never uses Maildir.save_progress except [Run.plan, Run.commit, Run.adopt_current_rules]
+  claim never uses Maildir.deliver except [Run.commit, Run.deliver_skipped_top]
+  claim never uses Run.commit except [Run.finish, Run.commit_older_batch]
 
   // It carries on from the progress that was saved, and doesn't alter that between its steps.
   claim before Run.plan(run) {
     last Maildir.load_progress returned saved and saved == run.progress
   }
 
+  claim before Run.catch_up(run) { was_saved_last(run.progress) }
   claim before Run.finish(run) { was_saved_last(run.progress) }
+
+  // An older build's files are never matched with messages that were counted by other rules.
+  claim before Run.finish(run, _, index) { not run.progress.conversions[index].needs_catching_up() }
 
   // Any conversion that an earlier run began may have files in place.
   claim before Run.finish(_, _, index, is_resumed) {
@@ -45,6 +51,7 @@ pub fn convert(from: Path, to: Path, limits: BatchLimits) -> Size {
   for at, index in indexes {
     invariant every done in indexes[..at] { Run.finish(index: done) returned _ }
 
+    if run.progress.conversions[index].needs_catching_up() { run.catch_up(source, index) }
     run.finish(source, index, is_resumed: index < first_new)
   }
 
@@ -114,6 +121,7 @@ fn Run.plan(edit self, source: Mailbox, path: Str) -> List<Size> {
       checksum,
       offset,
       count: 0,
+      rules: :current,
     })
   }
 

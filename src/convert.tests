@@ -154,10 +154,10 @@ test "whichever byte of the progress is changed, it's refused or means the same"
 fn stop_older_build(mailbox: Str, saved: Size, counts: [Size]) {
   io.save("in", mailbox)
   for folder in ["new", "cur"] { io.make_folders("out/{folder}") }
-  var input = io.reader("in"), parser = mbox.Reader.new(), count = 0, offset = 0
+  var input = io.reader("in"), parser = mbox.Reader.new(), count = 0, offset = 0, is_at_top = true
   while parser.next(() => input.next()) is some(found) {
     var message = found
-    if message.is_folder_data() { continue }
+    if replace(edit is_at_top, false) and message.is_folder_data() { continue }
     _ = message.take_flags()
     count += 1
     if count <= saved { offset = parser.offset() }

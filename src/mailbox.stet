@@ -6,7 +6,7 @@ import extra/mbox
 import extra/mime
 import ./flag_fields
 import ./names
-import ./splitter { Splitter }
+import ./splitter { Rules, Splitter }
 
 // A message as it's to be stored, without its flag fields.
 pub data Mail { bytes: List<u8>, flags: mbox.Flags, received_at: Moment? = none }
@@ -53,19 +53,38 @@ pub fn Mailbox.has_message_at(self, start: Size) -> Bool {
   claim if succeeds and not result { start == @size() or Splitter.next returned none }
 
   var rest = @batches(start, @size(), BatchLimits {})
+  if rest.splitter.is_mid_message() { fail mbox.FormatError {} }
   start < @size() and rest.splitter.next() is not none
+}
+
+// Returns the message at the top, if it's mail that an older build would have skipped.
+pub fn Mailbox.mail_taken_for_folder_data(self, end: Size) -> Mail? {
+  var splitter = Splitter.new(@file, 0, end, :older)
+  top = try splitter.next()
+  @fail_if_changed()
+  if is_folder_data(top, :older) and not is_folder_data(top, :current) {
+    to_mail(top)
+  } else {
+    none
+  }
 }
 
 pub type Batches { mailbox: read Mailbox, splitter: Splitter, limits: BatchLimits }
 
 // Reads the bytes from `start`, where a message begins, up to `end`.
-pub fn Mailbox.batches(self, start: Size, end: Size, limits: BatchLimits) -> Batches {
+pub fn Mailbox.batches(
+  self,
+  start: Size,
+  end: Size,
+  limits: BatchLimits,
+  rules: Rules = :current,
+) -> Batches {
   require start <= end
   claim if succeeds {
-    result.offset() == start and Splitter.new(start: start, end: end) returned _
+    result.offset() == start and Splitter.new(start: start, end: end, rules: rules) returned _
   }
 
-  Batches { mailbox: self, splitter: Splitter.new(@file, start, end), limits }
+  Batches { mailbox: self, splitter: Splitter.new(@file, start, end, rules), limits }
 }
 
 fn Batches.offset(self) -> Size { @splitter.offset() }
@@ -74,7 +93,8 @@ fn Batches.offset(self) -> Size { @splitter.offset() }
 pub fn Batches.next(edit self) -> Batch? {
   // Each message that's read goes into the batch once, in order, unless it's the folder's data.
   claim if succeeds and result is some(batch) {
-    batch.mail == mail_among(messages_read(), (old self).offset() == 0) and batch.end == @offset()
+    batch.mail == mail_among(messages_read(), (old self).offset() == 0, (old @splitter).rules)
+      and batch.end == @offset()
   }
 
   // Nothing is left behind at the end.
@@ -85,14 +105,15 @@ pub fn Batches.next(edit self) -> Batch? {
   claim if succeeds { Mailbox.fail_if_changed returned _ }
 
   first = @offset()
+  rules = @splitter.rules
   var mail = List<Mail>(), has_read_any = false
   while @splitter.next() is some(message) {
-    invariant mail == mail_among(messages_read(), first == 0)
+    invariant mail == mail_among(messages_read(), first == 0, rules)
     invariant has_read_any != messages_read().is_empty()
 
     // Further down, the field that marks folder data can only have come from a sender.
     is_at_top = first == 0 and not has_read_any
-    if not (is_at_top and is_folder_data(message)) { mail.push(to_mail(message)) }
+    if not (is_at_top and is_folder_data(message, rules)) { mail.push(to_mail(message)) }
     has_read_any = true
     if mail.size >= @limits.messages or @offset() - first >= @limits.bytes { break }
   }
@@ -106,15 +127,15 @@ spec fn messages_read() -> [mbox.Message] {
   Splitter.next.calls.filter_map(call => call.result else none)
 }
 
-spec fn mail_among(messages: [mbox.Message], is_at_top: Bool) -> [Mail] {
-  has_folder_data = is_at_top and messages.size > 0 and is_folder_data(messages[0])
+spec fn mail_among(messages: [mbox.Message], is_at_top: Bool, rules: Rules) -> [Mail] {
+  has_folder_data = is_at_top and messages.size > 0 and is_folder_data(messages[0], rules)
   messages[if has_folder_data { 1 } else { 0 }..].map(message => to_mail(message))
 }
 
 // extra/mbox accepts any message with an X-IMAP field, even a sender's.
-fn is_folder_data(message: mbox.Message) -> Bool {
+fn is_folder_data(message: mbox.Message, rules: Rules) -> Bool {
   header = mime.Headers.parse(message.bytes)
-  has_folders_numbers(header) and has_folders_subject(header)
+  has_folders_numbers(header) and (rules is :older or has_folders_subject(header))
 }
 
 fn has_folders_numbers(header: mime.Headers) -> Bool {

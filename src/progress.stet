@@ -1,6 +1,7 @@
 // How far each conversion into a maildir has got. This is saved in the maildir.
 import json { Json }
 import ./names { Stamp }
+import ./splitter { Rules }
 
 // A conversion covers a mailbox up to `end`. Mail that's added later gets another one, which begins
 // there.
@@ -11,9 +12,10 @@ pub data Conversion {
   paths: List<Text>,  // the absolute paths at which the mailbox has been seen
   stamp: Stamp,
   end: Size,
-  checksum: u64,  // of all the mailbox's bytes before `end`
-  offset: Size,   // every message before this is in place
-  count: Size,    // the number of those messages, without folder data
+  checksum: u64,          // of all the mailbox's bytes before `end`
+  offset: Size,           // every message before this is in place
+  count: Size,            // the number of those messages, without folder data
+  rules: Rules = :older,  // how any files past `offset` were counted
 } where offset <= end
 
 pub data Progress { conversions: List<Conversion> = [] }
@@ -21,6 +23,8 @@ pub data Progress { conversions: List<Conversion> = [] }
 pub Progress is Json { is_saved = true }
 
 pub fn Conversion.is_finished(self) -> Bool { @offset == @end }
+
+pub fn Conversion.needs_catching_up(self) -> Bool { @rules is :older and not @is_finished() }
 
 // A mailbox's checksums, each by the number of bytes that it covers.
 pub type Checksums = Map<Size, u64>

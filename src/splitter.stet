@@ -3,27 +3,47 @@
 import io
 import extra/mbox
 
-pub type Splitter { screen: Screen, parser: mbox.Reader, start: Size }
+// Builds from before the progress had a checksum took extra/mbox's word for where a message ends,
+// and needed no subject for folder data.
+pub type Rules = older | current
+
+pub type Splitter {
+  screen: Screen,
+  parser: mbox.Reader,
+  start: Size,
+  pub readonly rules: Rules,
+  body_line: List<u8>? = none,  // the first line, if it's no separator, until it's been returned
+}
 
 // Reads the bytes from `start`, where a message begins, up to `end`.
-pub fn Splitter.new(file: io.File, start: Size, end: Size) -> Splitter {
+pub fn Splitter.new(file: io.File, start: Size, end: Size, rules: Rules) -> Splitter {
   require start <= end
   claim if succeeds { result.offset() == start }
   claim io.File.reader(at: start, max_bytes: end - start) returned _
 
-  var screen = Screen { input: file.reader(at: start, max_bytes: end - start) }
-  first = screen.find_first_line()
-  screen.first_line = start + first
-  if start > 0 and screen.is_doubtful(first) { fail mbox.FormatError {} }
-
   var parser = mbox.Reader.new()
-  parser.trusts_content_length = not screen.keeps_senders_length(first)
 
   // Every message fits in this. With no limit at all, an absurd Content-Length field would make the
   // parser hold the rest of the mailbox in memory.
   parser.max_message_bytes = end
-  Splitter { screen, parser, start }
+  var screen = Screen { input: file.reader(at: start, max_bytes: end - start) }
+  if rules is :older { return Splitter { screen, parser, start, rules } }
+
+  first = screen.find_first_line()
+  first_end = screen.line_end(first)
+  screen.first_line = start + first
+
+  // An older build may have stopped at such a line. The rest of its message gets a file of its own.
+  var body_line: List<u8>? = none
+  if start > 0 and screen.is_doubtful(first) {
+    body_line = copy screen.input.buffered()[..first_end]
+  }
+
+  parser.trusts_content_length = body_line is none and not screen.keeps_senders_length(first)
+  Splitter { screen, parser, start, rules, body_line }
 }
+
+pub fn Splitter.is_mid_message(self) -> Bool { @body_line is not none }
 
 // Where the next message begins in the mailbox.
 pub fn Splitter.offset(self) -> Size { @start + @parser.offset() }
@@ -33,8 +53,11 @@ pub fn Splitter.next(edit self) -> mbox.Message? {
   claim mbox.Reader.next.calls.size == 1
   claim if succeeds { (result is none) == (mbox.Reader.next returned none) }
 
+  if @rules is :older { return @parser.next(() => @screen.input.next()) }
+
   var message = try @parser.next(() => @screen.next())
   @screen.unmask(edit message.bytes)
+  if @body_line.take() is some(line) { message.bytes.replace_range(0, 0, line) }
 
   // The parser has read the next separator, to find where this message ends.
   while @screen.untrusted.first() is some(at) and at < @offset() {
