@@ -436,6 +436,12 @@ test "whatever the limits, batches have each message once, and reading can resum
   expect found == texts and batches.last()?.end == contents.size
 }
 
+test "whichever byte the parser skips before the first separator, that line is known" {
+  contents = concat([[u8(each(0..256))], "\nFrom -\nContent-Length: 8\n\n>From a\n"])
+  _ = mbox.parse(contents) catch mbox.FormatError(_) { return }
+  expect batches_of(contents)[0].mail[0].bytes == "\nFrom a\n".bytes
+}
+
 test "an empty file has no mail, and other text isn't a mailbox" {
   expect texts_in(each("", "\n")) == []
   expect texts_in("Dear Ann\n") fails mbox.FormatError {}

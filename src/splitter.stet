@@ -20,6 +20,7 @@ pub fn Splitter.new(file: io.File, start: Size, end: Size, rules: Rules) -> Spli
   require start <= end
   claim if succeeds { result.offset() == start }
   claim io.File.reader(at: start, max_bytes: end - start) returned _
+  claim before io.File.reader(_, at, max_bytes) { at == start and max_bytes == end - start }
 
   var parser = mbox.Reader.new()
 
@@ -29,17 +30,19 @@ pub fn Splitter.new(file: io.File, start: Size, end: Size, rules: Rules) -> Spli
   var screen = Screen { input: file.reader(at: start, max_bytes: end - start) }
   if rules is :older { return Splitter { screen, parser, start, rules } }
 
-  first = screen.find_first_line()
-  first_end = screen.line_end(first)
-  screen.first_line = start + first
+  // The first line has to be looked at before the parser reads anything.
+  var top = Screen { input: file.reader(at: start, max_bytes: end - start) }
+  top.skip_blanks()
+  screen.first_line = top.input.position()
 
-  // An older build may have stopped at such a line. The rest of its message gets a file of its own.
+  // An older build may have stopped at body text. The rest of that message gets a file of its own.
   var body_line: List<u8>? = none
-  if start > 0 and screen.is_doubtful(first) {
-    body_line = copy screen.input.buffered()[..first_end]
+  if start > 0 and top.is_doubtful(0) {
+    line_end = top.line_end(0)
+    body_line = copy top.input.buffered()[..line_end]
   }
 
-  parser.trusts_content_length = body_line is none and not screen.keeps_senders_length(first)
+  parser.trusts_content_length = body_line is none and not top.keeps_senders_length(0)
   Splitter { screen, parser, start, rules, body_line }
 }
 
@@ -117,8 +120,7 @@ fn Screen.unmask(edit self, edit message: List<u8>) {
 // Whether the parser would take the line at this position in the input's buffer for a separator,
 // though it has no date, and no header field comes next.
 fn Screen.is_doubtful(edit self, at: Size) -> Bool {
-  end = @line_end(at)
-  if not @input.buffered()[at..end].starts_with("From ") { return false }
+  end = @from_line_end(at) else return false
   next_end = @line_end(end)
   not begins_field(@input.buffered()[end..next_end])
     and is_undated_separator(@input.buffered()[at..end])
@@ -138,18 +140,23 @@ fn is_undated_separator(line: [u8]) -> Bool {
 // Whether the line at this position is Thunderbird's separator or Gmail's. They store a message as
 // it was sent, so any Content-Length field in it is the sender's.
 fn Screen.keeps_senders_length(edit self, at: Size) -> Bool {
-  end = @line_end(at)
-  rest = @input.buffered()[at..end].strip_prefix("From ") else return false
-  word = rest.words().first() else return true
+  end = @from_line_end(at) else return false
+  word = @input.buffered()[at..end].words().get(1) else return true
   if word == "-".bytes { return true }
   word.strip_suffix("@xxx") is some(id) and not id.is_empty() and id.all(byte => byte.is_digit())
 }
 
-// Returns a position in the input's buffer, after any blanks that the parser would skip.
-fn Screen.find_first_line(edit self) -> Size {
-  var at: Size = 0
-  while @input.fill(at + 1) > at and @input.buffered()[at].is_space() { at += 1 }
-  at
+// The parser skips these before its first separator.
+fn Screen.skip_blanks(edit self) {
+  while @input.fill(1) > 0 and @input.buffered()[0].is_space() {
+    @input.skip(@input.buffered().size - @input.buffered().trim_start().size)
+  }
+}
+
+// Returns none unless the line begins with "From ", so that no other long line is held for this.
+fn Screen.from_line_end(edit self, start: Size) -> Size? {
+  _ = @input.fill(start + "From ".size)
+  if @input.buffered()[start..].starts_with("From ") { @line_end(start) } else { none }
 }
 
 // Reads until the input's buffer holds all of the line at `start`, and returns where that ends.
