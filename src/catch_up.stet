@@ -4,7 +4,16 @@ part of convert
 
 fn Run.catch_up(edit self, source: Mailbox, index: Size) {
   claim never uses Maildir.save_progress except [Run.commit_older_batch, Run.adopt_current_rules]
-  claim if succeeds { was_saved_last(@progress) }
+  claim if succeeds {
+    was_saved_last(@progress) and @progress.conversions[index].rules is :current
+  }
+
+  // Nothing else moves the progress, and the older rules apply until no file is left past it.
+  claim before Run.commit_older_batch(run) { is_saved_or_unchanged(run.progress, old @progress) }
+  claim before Run.adopt_current_rules(run) {
+    is_saved_or_unchanged(run.progress, old @progress)
+      and last Run.commit_older_batch returned false
+  }
 
   // Only this conversion's own files count as being in place.
   claim before Run.commit_older_batch(_, _, at, in_place) {
@@ -50,11 +59,13 @@ fn Run.commit_older_batch(
   last_count: Size,
 ) -> Bool {
   // The batch is read from the saved offset, and is committed once, as it was read.
-  claim before Mailbox.batches(_, start, end) {
+  claim before Mailbox.batches(_, start, end, _, rules) {
     start == (old @progress).conversions[index].offset
       and end == (old @progress).conversions[index].end
+      and rules is :older
   }
 
+  claim if succeeds { is_saved_or_unchanged(@progress, old @progress) }
   claim Batches.next.calls.size <= 1 and Run.commit.calls.size <= 1
   claim before Run.commit(run, at, batch, found) {
     run.progress == old @progress
@@ -76,7 +87,10 @@ fn Run.commit_older_batch(
 
 // This has to be saved before any file is counted by the current rules.
 fn Run.adopt_current_rules(edit self, index: Size) {
-  claim if succeeds { was_saved_last(@progress) }
+  claim if succeeds {
+    was_saved_last(@progress) and @progress.conversions[index].rules is :current
+  }
+
   claim before Maildir.save_progress(_, saved) {
     was = (old @progress).conversions
     saved.conversions == was.with_item_at(index, Conversion { ..was[index], rules: :current })

@@ -140,6 +140,7 @@ spec fn is_no_further(was: [Conversion], now: [Conversion], checksums: Checksums
       now[i] == Conversion { ..was[i], paths: now[i].paths }
     } else {
       now[i].count == 0
+        and now[i].rules is :current
         and now[i].offset == progress.covered_before(was, checksums, i)
         and every other in was { other.stamp.nonce != now[i].stamp.nonce }
     }
@@ -150,9 +151,10 @@ spec fn is_no_further(was: [Conversion], now: [Conversion], checksums: Checksums
 fn Run.finish(edit self, source: Mailbox, index: Size, is_resumed: Bool) {
   // It reads all that lies between the saved offset and the conversion's end, once.
   claim Mailbox.batches.calls.size <= 1
-  claim before Mailbox.batches(_, start, end) {
+  claim before Mailbox.batches(_, start, end, _, rules) {
     start == (old @progress).conversions[index].offset
       and end == (old @progress).conversions[index].end
+      and rules is :current
   }
 
   claim if succeeds {
