@@ -42,7 +42,7 @@ const sample = mbox_of([
   folder_data,
   "Subject: one\n\nUnread.\n",
   "Status: RO\nSubject: two\nX-Status: FA\n\n>From here on, read.\n",
-  "Subject: three\nStatus: O\n\nListed.\n",
+  "Subject: three\nStatus: O\n\nListed.\n\nFrom - Bob\n",
   "Subject: one\n\nUnread.\n",
   "X-Mozilla-Status: 0009\nSubject: five\n\nDeleted.\n",
 ])
@@ -50,7 +50,7 @@ const sample = mbox_of([
 const sample_files: List<Stored> = [
   Stored { folder: "new", letters: "", text: "Subject: one\n\nUnread.\n" },
   Stored { folder: "cur", letters: "FRS", text: "Subject: two\n\nFrom here on, read.\n" },
-  Stored { folder: "cur", letters: "", text: "Subject: three\n\nListed.\n" },
+  Stored { folder: "cur", letters: "", text: "Subject: three\n\nListed.\n\nFrom - Bob\n" },
   Stored { folder: "new", letters: "", text: "Subject: one\n\nUnread.\n" },
   Stored { folder: "cur", letters: "ST", text: "Subject: five\n\nDeleted.\n" },
 ]

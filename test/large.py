@@ -36,6 +36,8 @@ def write_mailbox():
             # One message is over the 256 MiB that the mbox reader would allow by default.
             lines = 3_700_000 if number == MESSAGES - 2 else rng.randrange(200)
             message = b"Subject: %d\n\n" % number + LINE * lines
+            # These lines only look like separators, and one message has 200,000 of them.
+            message += b"From - Bob\n" * (200_000 if number == MESSAGES - 3 else rng.randrange(3))
             mailbox.write(SEPARATOR + fields + message + b"\n")
             expected.append((letters, hashlib.md5(message).digest()))
     return expected
