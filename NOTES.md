@@ -1,11 +1,7 @@
 # Notes
 
 ## Open questions
-- Should a shorter or changed copy of a converted mailbox, at a new path, be refused? Today its mail
-  is written again, with no warning. Recognizing it would take more saved progress, such as a
-  checksum of each message.
-- Should there be an option for mboxo mailboxes? Today a line that its author began with `>From `
-  loses the `>`, and the file doesn't say which kind it is.
+None.
 
 ## Rules that must always hold
 1. Every message except folder data ends up in exactly one file, however often the conversion is
@@ -38,8 +34,7 @@
 - A resumed run's names have the process id of the run that began the conversion.
 - Messages that are marked as deleted, and identical messages, are all converted.
 - The `>` that an mbox adds to lines that begin with `From ` isn't part of a message's bytes, and is
-  taken off (mboxrd). A mailbox that didn't quote lines which already had a `>` (mboxo) loses one
-  from those.
+  taken off (mboxrd).
 - A line that README.md's rule makes body text doesn't count as a separator for Content-Length either.
   If added text begins with one, the last message has grown, and the mailbox is refused as changed.
 - Where a Content-Length field is trusted, that body's `>From ` lines are left alone.
@@ -57,7 +52,6 @@
   the folders' modification times.
 - A mailbox is known by its contents. A moved or copied one carries on, and mail that's added at its
   end is converted by the next run. Any other change at a path where it has been seen is refused.
-  Changed contents at a new path count as another mailbox. So does a shorter copy of one that has
-  been converted, and a run on the longer one doesn't carry on with it.
+  A run on a mailbox doesn't carry on with a shorter copy of it that counted as another mailbox.
 - Several mailboxes can go into one maildir. Runs on the same maildir wait for each other.
-- Damaged progress stops the run, and is never replaced. Any edit to it counts as damage.
+- Damaged progress stops the run, and is never replaced. An edit by hand counts as damage.
