@@ -24,6 +24,12 @@ fn Run.catch_up(edit self, source: Mailbox, index: Size) {
     }
   }
 
+  // The message at the top isn't written again if it was found in place.
+  claim Run.deliver_skipped_top.calls.size <= 1
+  claim before Run.deliver_skipped_top {
+    last Maildir.counts_in_place returned found and not found.has(0)
+  }
+
   conversion = @progress.conversions[index]
   @target.remove_drafts(conversion.stamp)
   in_place = @target.counts_in_place(conversion.stamp)

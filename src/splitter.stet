@@ -18,7 +18,7 @@ pub type Splitter {
 // Reads the bytes from `start`, where a message begins, up to `end`.
 pub fn Splitter.new(file: io.File, start: Size, end: Size, rules: Rules) -> Splitter {
   require start <= end
-  claim if succeeds { result.offset() == start }
+  claim if succeeds { result.offset() == start and result.rules == rules }
   claim io.File.reader(at: start, max_bytes: end - start) returned _
   claim before io.File.reader(_, at, max_bytes) { at == start and max_bytes == end - start }
 
