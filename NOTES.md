@@ -18,6 +18,10 @@ None.
 9. A Status or X-Status value with any character outside its list never changes a file's name or
    folder.
 10. One damaged byte in the progress never makes a run skip or repeat mail.
+11. With `--tree`, every message of every mailbox, except folder data, ends up in exactly one file, in
+    its own mailbox's place, however often the run is interrupted. Exit code 0 means that all are there.
+12. Two mailboxes of a tree never share a place.
+13. Nothing under FOLDER is changed, and nothing is written outside MAILDIR, whatever the names.
 
 ## Other rules
 - The flag fields, which are removed, are Status, X-Status, X-Keywords, X-UID, X-IMAPbase,
@@ -28,7 +32,7 @@ None.
   with either line ending. A value that isn't a hexadecimal number up to ffff gives none. If the
   field is repeated, the flags of each count.
 - The flags of all of a message's flag fields are added together, even where they disagree.
-- Keywords other than `$Forwarded` are left out, with one warning in each run.
+- Keywords other than `$Forwarded` are left out, with one warning in each run, even of a tree.
 - A message goes in new if it has no flag letter and isn't marked as old, and otherwise in cur.
 - Names in new have an info suffix too, and so end in `:2,`.
 - A resumed run's names have the process id of the run that began the conversion.
@@ -55,3 +59,18 @@ None.
   A run on a mailbox doesn't carry on with a shorter copy of it that counted as another mailbox.
 - Several mailboxes can go into one maildir. Runs on the same maildir wait for each other.
 - Damaged progress stops the run, and is never replaced. An edit by hand counts as damage.
+
+With `--tree`:
+- A file is a mailbox if the command would accept it alone, so one of only blank lines is an empty one.
+- A file that can't be read is taken for a mailbox. It fails, and no other may have its place.
+- A file that has an index but isn't a mailbox fails, and has no place. If FOLDER has nothing else, it
+  has no mailbox. That's never said of a FOLDER with a directory that can't be listed.
+- A folder or a link whose name is ignored is ignored too, with all that's in it, and with no warning.
+- What's skipped or can't be listed is reported before any mailbox is converted.
+- A name is too long when MAILDIR's disk says so.
+- A mailbox fails if its subfolder is a symbolic link, or if the disk takes it for that of an earlier
+  mailbox, as one that ignores case may. MAILDIR and FOLDER themselves may be links.
+- A subfolder is only made for a mailbox, and not for the directories above one.
+- What a mailbox wrote before it failed stays, and isn't in the sum.
+- A control character in a name, other than a tab, is printed as an escape, such as `\x0a`.
+- Each place is locked only while its own mailbox is converted.
