@@ -1,0 +1,37 @@
+// Where each mailbox of a tree goes in the maildir, by the names that Dovecot gives its folders.
+import codec
+
+// The place that's the maildir itself. Any other is the name of one of its subfolders.
+pub const top = "."
+
+// `path` is a mailbox's path under the tree's folder, such as Work.sbd/Clients.
+pub fn place_of(path: Str) -> Text {
+  var parts = path.split('/').map(part => without_suffix(part).replace(".", "_"))
+  if parts[0].equals_no_case_ascii("Inbox") { parts[0] = "INBOX" }
+  if parts == ["INBOX"] { return top }
+  parts.map(part => ".{modified_utf7(part)}").join("")
+}
+
+fn without_suffix(part: Str) -> Str {
+  part.strip_suffix(".sbd") else part.strip_suffix(".mbox") else part
+}
+
+// See RFC 3501, 5.1.3.
+fn modified_utf7(name: Str) -> Text {
+  var encoded = ""
+  for run in name.char_list().chunks_by(char => is_printable_ascii(char)) {
+    text = run.map(char => "{char}").join("")
+    encoded.add(if is_printable_ascii(run[0]) { text.replace("&", "&-") } else { shifted(text) })
+  }
+
+  encoded
+}
+
+fn is_printable_ascii(char: Char) -> Bool { char is ' '..='~' }
+
+fn shifted(text: Str) -> Text {
+  var bytes = List<u8>()
+  for unit in text.to_utf16() { bytes.put_be16(unit) }
+  digits = codec.base64_with(bytes, codec.Base64Options { url: false, padded: false })
+  "&{digits.replace("/", ",")}-"
+}
