@@ -2,7 +2,7 @@
 // and that build counted by other rules, so those have to apply as far as its last file.
 part of convert
 
-fn Run.catch_up(edit self, source: Mailbox, index: Size) {
+fn Run.catch_up(edit self, source: Mailbox, index: Size, edit warning: KeywordWarning) {
   claim never uses Maildir.save_progress except [Run.commit_older_batch, Run.adopt_current_rules]
   claim if succeeds {
     was_saved_last(@progress) and @progress.conversions[index].rules is :current
@@ -35,15 +35,20 @@ fn Run.catch_up(edit self, source: Mailbox, index: Size) {
   in_place = @target.counts_in_place(conversion.stamp)
   last_count = in_place.keys().max() else 0
   if conversion.offset == 0 and last_count > 0 and not in_place.has(0) {
-    @deliver_skipped_top(source, conversion)
+    @deliver_skipped_top(source, conversion, edit warning)
   }
 
-  while @commit_older_batch(source, index, in_place, last_count) {}
+  while @commit_older_batch(source, index, in_place, last_count, edit warning) {}
   @adopt_current_rules(index)
 }
 
 // The count 1 has gone to the next message, so this one gets 0.
-fn Run.deliver_skipped_top(edit self, source: Mailbox, conversion: Conversion) {
+fn Run.deliver_skipped_top(
+  edit self,
+  source: Mailbox,
+  conversion: Conversion,
+  edit warning: KeywordWarning,
+) {
   claim before Maildir.deliver(_, files) {
     any Mailbox.mail_taken_for_folder_data returned some(mail) {
       files.size == 1 and is_file_for(conversion.stamp, 0, mail, files[0])
@@ -51,7 +56,7 @@ fn Run.deliver_skipped_top(edit self, source: Mailbox, conversion: Conversion) {
   }
 
   mail = source.mail_taken_for_folder_data(conversion.end) else return
-  @warn_of_lost_keywords([mail])
+  warning.give_for([mail])
   @target.deliver([file_for(conversion.stamp, 0, mail)])
   @written += 1
 }
@@ -63,6 +68,7 @@ fn Run.commit_older_batch(
   index: Size,
   in_place: Set<Size>,
   last_count: Size,
+  edit warning: KeywordWarning,
 ) -> Bool {
   // The batch is read from the saved offset, and is committed once, as it was read.
   claim before Mailbox.batches(_, start, end, _, rules) {
@@ -86,7 +92,7 @@ fn Run.commit_older_batch(
   limits = BatchLimits { ..@limits, messages: min(@limits.messages, last_count - conversion.count) }
   var batches = source.batches(conversion.offset, conversion.end, limits, :older)
   batch = batches.next() else return false
-  @warn_of_lost_keywords(batch.mail)
+  warning.give_for(batch.mail)
   @commit(index, batch, in_place)
   true
 }

@@ -13,6 +13,25 @@ pub data NoHostName {}
 
 // Returns the number of messages that this run wrote.
 pub fn convert(from: Path, to: Path, limits: BatchLimits) -> Size {
+  claim never uses files except [files.read, Maildir.open, convert_into]
+  claim if succeeds { convert_into returned _ }
+
+  source = Mailbox.open(from)
+  path = io.real_path(from)
+  _ = source.has_message_at(0)  // What isn't a mailbox is refused before anything is created.
+
+  var warning = KeywordWarning {}
+  convert_into(source, path, Maildir.open(to), limits, edit warning)
+}
+
+// `path` is the mailbox's absolute path, with no link in it.
+pub fn convert_into(
+  source: Mailbox,
+  path: Str,
+  take target: Maildir,
+  limits: BatchLimits,
+  edit warning: KeywordWarning,
+) -> Size {
   claim never uses Maildir.save_progress except [Run.plan, Run.commit, Run.adopt_current_rules]
   claim never uses Maildir.deliver except [Run.commit, Run.deliver_skipped_top]
   claim never uses Run.commit except [Run.finish, Run.commit_older_batch]
@@ -40,19 +59,17 @@ pub fn convert(from: Path, to: Path, limits: BatchLimits) -> Size {
     }
   }
 
-  source = Mailbox.open(from)
-  path = io.real_path(from)
-  _ = source.has_message_at(0)  // What isn't a mailbox is refused before anything is created.
-
-  target = Maildir.open(to)
   var run = Run { progress: target.load_progress(), target, limits }
   first_new = run.progress.conversions.size
   indexes = run.plan(source, path)
   for at, index in indexes {
     invariant every done in indexes[..at] { Run.finish(index: done) returned _ }
 
-    if run.progress.conversions[index].needs_catching_up() { run.catch_up(source, index) }
-    run.finish(source, index, is_resumed: index < first_new)
+    if run.progress.conversions[index].needs_catching_up() {
+      run.catch_up(source, index, edit warning)
+    }
+
+    run.finish(source, index, is_resumed: index < first_new, edit warning)
   }
 
   run.written
@@ -66,13 +83,7 @@ spec fn is_saved_or_unchanged(now: Progress, was: Progress) -> Bool {
   if Maildir.save_progress called { was_saved_last(now) } else { now == was }
 }
 
-type Run {
-  target: Maildir,
-  progress: Progress,
-  limits: BatchLimits,
-  written: Size = 0,
-  has_warned: Bool = false,
-}
+type Run { target: Maildir, progress: Progress, limits: BatchLimits, written: Size = 0 }
 
 // Returns the positions of the conversions that cover the mailbox, and adds one for any new mail.
 fn Run.plan(edit self, source: Mailbox, path: Str) -> List<Size> {
@@ -148,7 +159,13 @@ spec fn is_no_further(was: [Conversion], now: [Conversion], checksums: Checksums
 }
 
 // Converts whatever remains of one of the progress's conversions.
-fn Run.finish(edit self, source: Mailbox, index: Size, is_resumed: Bool) {
+fn Run.finish(
+  edit self,
+  source: Mailbox,
+  index: Size,
+  is_resumed: Bool,
+  edit warning: KeywordWarning,
+) {
   // It reads all that lies between the saved offset and the conversion's end, once.
   claim Mailbox.batches.calls.size <= 1
   claim before Mailbox.batches(_, start, end, _, rules) {
@@ -199,18 +216,21 @@ fn Run.finish(edit self, source: Mailbox, index: Size, is_resumed: Bool) {
   in_place = if is_resumed { @target.counts_in_place(conversion.stamp) } else { Set<Size>() }
   var batches = source.batches(conversion.offset, conversion.end, @limits)
   while batches.next() is some(batch) {
-    @warn_of_lost_keywords(batch.mail)
+    warning.give_for(batch.mail)
     @commit(index, batch, in_place)
   }
 }
 
+// The warning that keywords are left out. All the mailboxes of a run share one.
+pub data KeywordWarning { is_given: Bool = false }
+
 // This doesn't wait for the end of the run, which may be interrupted.
-fn Run.warn_of_lost_keywords(edit self, mail: [Mail]) {
-  if @has_warned { return }
+fn KeywordWarning.give_for(edit self, mail: [Mail]) {
+  if @is_given { return }
   keywords = mail.flat_map(one => copy one.flags.keywords)
   lost = keywords.first_where(keyword => not names.is_forwarded(keyword)) else return
   Log.line("mbox2maildir: keywords such as {lost} have no maildir flag, and are left out")
-  @has_warned = true
+  @is_given = true
 }
 
 // Puts a batch's files in place, and then saves the progress past it.

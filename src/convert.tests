@@ -115,6 +115,20 @@ test "a change to a message that's in place, but past the saved progress, is not
   expect convert("in", "out", pairs) fails MailboxChanged {}
 }
 
+test "the warning on keywords counts as given, even if the conversion then fails" {
+  io.save("in", mbox_of(["X-Keywords: work\nTo: a\n"]))
+  FileControl.rename_new_in.answer_next(:failed(:full))
+  var warning = KeywordWarning {}
+  expect convert_into(
+    Mailbox.open("in"),
+    "/in",
+    Maildir.open("out"),
+    pairs,
+    edit warning,
+  ) fails io.Error { reason: :full, .. }
+  expect warning.is_given
+}
+
 const progress_path = "out/mbox2maildir.json"
 
 // Leaves what a run that's killed after its first batch would, and returns that progress.
