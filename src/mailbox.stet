@@ -19,8 +19,12 @@ pub data BatchLimits { messages: Size = 1000, bytes: Size = 16 << 20 }
 
 pub type Mailbox { file: io.File, opened_as: io.Stat }
 
-pub fn Mailbox.open(path: Path) -> Mailbox {
-  file = file_details.open_regular_file(path)
+pub fn Mailbox.open(path: Path) -> Mailbox { Mailbox.of(file_details.open_regular_file(path)) }
+
+// This follows no link.
+pub fn Mailbox.open_in(folder: io.Folder, path: Str) -> Mailbox { Mailbox.of(folder.open(path)) }
+
+fn Mailbox.of(take file: io.File) -> Mailbox {
   opened_as = file.stat()
   Mailbox { file, opened_as }
 }
