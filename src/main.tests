@@ -7,6 +7,7 @@ import extra/mime
 import server/scenarios {
   CommandResult, main_host, power_loss, read_file, run_command, wait, write_file,
 }
+import ./failures { changed_advice }
 import ./model
 import ./progress { Progress }
 import ./samples { folder_data, mbox_of, separator }

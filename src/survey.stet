@@ -2,6 +2,7 @@
 import io
 import system
 import extra/mbox
+import ./failures
 import ./mailbox { Mailbox }
 
 pub data Survey {
@@ -48,7 +49,7 @@ fn kind_of(folder: io.Folder, path: Str) -> system.FileKind {
 }
 
 fn Survey.note_gap(edit self, error: io.Error) {
-  Log.line("mbox2maildir: {system.unquoted_line(error.unquoted())}")
+  failures.report(error.unquoted())
   @has_gaps = true
 }
 
@@ -73,5 +74,5 @@ fn may_be_mailbox(folder: io.Folder, path: Str) -> Bool {
 }
 
 fn report(folder: io.Folder, path: Str, message: Str) {
-  Log.line("mbox2maildir: {system.unquoted_line("{folder.name_of(path)}: {message}")}")
+  failures.report("{folder.name_of(path)}: {message}")
 }
