@@ -75,6 +75,8 @@ pub fn convert_into(
   run.written
 }
 
+pub fn summary(written: Size) -> Text { "{written.with_noun("message", "messages")} written" }
+
 spec fn was_saved_last(now: Progress) -> Bool {
   last Maildir.save_progress(_, saved) returned _ and saved == now
 }

@@ -5,6 +5,7 @@ import json
 import system
 import tasks
 import ./names { Stamp }
+import ./places
 import ./progress { Progress }
 import ./seal
 
@@ -26,10 +27,31 @@ pub fn Maildir.open(path: Path) -> Maildir {
   claim never uses files except [io.Folder.open_or_create, io.Folder.lock, io.Folder.make_folders]
   claim if succeeds { io.Folder.lock returned _ }
 
-  root = io.Folder.open_or_create(path)
+  Maildir.of(io.Folder.open_or_create(path))
+}
+
+fn Maildir.of(take root: io.Folder) -> Maildir {
   lock = root.lock()
   for folder in ["tmp", "new", "cur"] { root.make_folders(folder) }
   Maildir { root, lock }
+}
+
+// A maildir with subfolders. It holds no lock, since each of its places has its own.
+pub type MaildirTree { path: Path, root: io.Folder }
+
+pub fn MaildirTree.open(path: Path) -> MaildirTree {
+  Maildir { root, .. } = Maildir.open(path)
+  MaildirTree { path, root }
+}
+
+// Like `Maildir.open`. It follows no link, since one could lead anywhere.
+pub fn MaildirTree.open_place(self, place: Str) -> Maildir {
+  if place == places.top { return Maildir.open(@path) }
+
+  @root.make_folders(place)
+  subfolder = Maildir.of(@root.subfolder(place))
+  subfolder.root.open_to_write("maildirfolder").close()
+  subfolder
 }
 
 pub fn Maildir.load_progress(self) -> Progress {

@@ -14,7 +14,7 @@ import ./samples { folder_data, mbox_of, separator }
 import ./seal
 
 // With batches this small, a few messages are enough to fill several.
-fn main_in_pairs() -> u8 { run(BatchLimits { messages: 2 }) }
+pub fn main_in_pairs() -> u8 { run(BatchLimits { messages: 2 }) }
 
 fn with_mailbox(contents: [u8], scene: fn()) {
   scenarios.run(main_in_pairs, autostart: false, files: [("in", contents)], scene)

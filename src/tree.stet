@@ -1,0 +1,70 @@
+// Converts each mailbox in a tree of folders into its own place in a maildir.
+import io
+import system { Stdout }
+import ./convert { KeywordWarning }
+import ./failures { Failure }
+import ./mailbox { BatchLimits, Mailbox }
+import ./maildir { MaildirTree }
+import ./places
+import ./survey { Survey }
+
+// Returns whether all the mail is in place. It only fails before any mailbox has been converted.
+pub fn convert_tree(from: Path, to: Path, limits: BatchLimits) -> Bool {
+  folder = io.Folder.open_to_read(from)
+  real_path = io.real_path(from)
+  survey = Survey.of(folder)
+
+  var run = TreeRun { folder, real_path, target: MaildirTree.open(to), limits }
+  var has_failed = survey.has_gaps or survey.has_broken, sum: Size = 0
+  for path in survey.mailboxes {
+    sum += run.convert(path) catch failure {
+      run.report(path, failure)
+      has_failed = true
+      continue
+    }
+  }
+
+  Console.print(convert.summary(sum))
+  not has_failed
+}
+
+type TreeRun {
+  folder: io.Folder,
+  real_path: Text,  // the folder's
+  target: MaildirTree,
+  limits: BatchLimits,
+  warning: KeywordWarning = KeywordWarning {},
+}
+
+// Converts one mailbox, prints its line, and returns the number of messages that were written.
+fn TreeRun.convert(edit self, path: Str) -> Size {
+  name = text_of(path) else fail Failure { message: "its name isn't UTF-8" }
+  place = places.place_of(name)
+  written = failures.worded(@folder.name_of(path), () => {
+    source = Mailbox.open_in(@folder, path)
+    _ = source.has_message_at(0)  // It may have changed, or have been unreadable, in the survey.
+    target = @target.open_place(place)
+    convert.convert_into(source, "{@real_path}/{path}", target, @limits, edit @warning)
+  })
+
+  Console.print("{on_one_line(name)} -> {place}: {convert.summary(written)}")
+  _ = Stdout.flush()
+  written
+}
+
+// Some failures only name a file in the maildir.
+fn TreeRun.report(self, path: Str, failure: Failure) {
+  start = "{@folder.name_of(path)}: "
+  failures.report(start + failure.message.trim_prefix(start))
+}
+
+// A listing has stand-ins for the bytes of a name that aren't UTF-8.
+fn text_of(path: Str) -> Text? { system.raw_name_bytes(path).into_text() }
+
+fn on_one_line(name: Str) -> Text {
+  name.chars
+    .map(char => if is_control(char) and char != '\t' { "\\x{Int(char).hex(2)}" } else { "{char}" })
+    .join("")
+}
+
+fn is_control(char: Char) -> Bool { Int(char) is 0..=0x1f | 0x7f..=0x9f }

@@ -1,0 +1,165 @@
+// These tests run the command with --tree on a simulated machine, from Mail into Maildir.
+import server/scenarios { CommandResult, main_host, read_file, run_command, write_file }
+import ./failures { changed_advice }
+import ./main
+import ./samples { folder_data, mbox_of }
+
+const command = "--tree Mail Maildir"
+const index = "// <!-- <mdb:mork:z v=\"1.4\"/> -->\n"
+
+fn with_files(files: [(Str, Text)], scene: fn()) {
+  scenarios.run(main.main_in_pairs, autostart: false, () => {
+    for (path, contents) in files { write_file(path, contents) }
+    scene()
+  })
+}
+
+// A message as Thunderbird stores it.
+fn mail(subject: Str, status: Str = "0000") -> Text {
+  "From - Mon Mar 04 10:00:00 2019\nX-Mozilla-Status: {status}\nSubject: {subject}\n\nb\n\n"
+}
+
+fn lines(all: [Str]) -> Text { all.map(line => "{line}\n").join("") }
+
+// Returns a line for each file in new, cur or tmp, with its folder, its letters and its subject.
+fn stored() -> List<Text> {
+  paths = main_host().edit_disk(disk => disk.files.keys())
+  paths
+    .filter_map(path => {
+      (folder, name) = (try path.strip_prefix("Maildir/")).cut_last('/')
+      letters = try (try name).cut_text(":2,").1
+      text = read_file(path) else panic("{path} is listed")
+      "{folder} [{letters}] {text.trim_prefix("Subject: ").trim_suffix("\n\nb\n")}"
+    })
+    .sorted()
+}
+
+fn is_folder(path: Str) -> Bool { main_host().edit_disk(disk => disk.is_folder(path)) }
+
+fn is_maildir(path: Str) -> Bool {
+  ["tmp", "new", "cur"].all(name => is_folder("{path}/{name}"))
+}
+
+fn is_subfolder(place: Str) -> Bool {
+  is_maildir("Maildir/{place}") and read_file("Maildir/{place}/maildirfolder") == ""
+}
+
+test "a Thunderbird profile is converted, and later runs write only what's new" with scenarios {
+  files = [
+    ("Mail/Inbox", mail("one", "0001") + mail("two")),
+    ("Mail/Inbox.msf", index),
+    ("Mail/Inbox.sbd/Receipts", mail("receipt")),
+    ("Mail/Sent", mail("sent", "0001")),
+    ("Mail/Trash", ""),
+    ("Mail/Trash.msf", ""),
+    ("Mail/Work", ""),
+    ("Mail/Work.sbd/Clients", mbox_of([folder_data]) + mail("client", "0005")),
+    ("Mail/msgFilterRules.dat", "version=\"9\"\n"),
+    ("Mail/.imap/Inbox", mail("hidden")),
+  ]
+
+  warning = "mbox2maildir: Mail/msgFilterRules.dat: skipped, since it isn't a mailbox\n"
+  with_files(files, () => {
+    expect run_command(command) == CommandResult {
+      stdout: lines([
+        "Inbox -> .: 2 messages written",
+        "Inbox.sbd/Receipts -> .INBOX.Receipts: 1 message written",
+        "Sent -> .Sent: 1 message written",
+        "Trash -> .Trash: 0 messages written",
+        "Work -> .Work: 0 messages written",
+        "Work.sbd/Clients -> .Work.Clients: 1 message written",
+        "5 messages written",
+      ]),
+      stderr: warning,
+    }
+
+    expect stored() == [
+      ".INBOX.Receipts/new [] receipt",
+      ".Sent/cur [S] sent",
+      ".Work.Clients/cur [FS] client",
+      "cur [S] one",
+      "new [] two",
+    ]
+
+    expect is_maildir("Maildir") and read_file("Maildir/maildirfolder") is none
+    for place in [".INBOX.Receipts", ".Sent", ".Trash", ".Work", ".Work.Clients"] {
+      expect is_subfolder(place)
+    }
+
+    write_file("Mail/Sent", mail("sent", "0001") + mail("later", "0001"))
+    write_file("Mail/Work Stuff", mail("x") + mail("y"))
+    expect run_command(command) == CommandResult {
+      stdout: lines([
+        "Inbox -> .: 0 messages written",
+        "Inbox.sbd/Receipts -> .INBOX.Receipts: 0 messages written",
+        "Sent -> .Sent: 1 message written",
+        "Trash -> .Trash: 0 messages written",
+        "Work -> .Work: 0 messages written",
+        "Work Stuff -> .Work Stuff: 2 messages written",
+        "Work.sbd/Clients -> .Work.Clients: 0 messages written",
+        "3 messages written",
+      ]),
+      stderr: warning,
+    }
+
+    write_file("Mail/Sent", mail("rewritten", "0001"))
+    write_file("Mail/Trash", mail("binned"))
+    expect run_command(command) == CommandResult {
+      exit_code: 1,
+      stdout: lines([
+        "Inbox -> .: 0 messages written",
+        "Inbox.sbd/Receipts -> .INBOX.Receipts: 0 messages written",
+        "Trash -> .Trash: 1 message written",
+        "Work -> .Work: 0 messages written",
+        "Work Stuff -> .Work Stuff: 0 messages written",
+        "Work.sbd/Clients -> .Work.Clients: 0 messages written",
+        "1 message written",
+      ]),
+      stderr: warning + "mbox2maildir: Mail/Sent: {changed_advice}\n",
+    }
+
+    expect stored().size == 9
+  })
+}
+
+test "identical mailboxes each get their own files, under Dovecot's names" with scenarios {
+  paths = [
+    "Mail/Entwürfe",
+    "Mail/R&D.mbox",
+    "Mail/example.org.sbd/2019.q1",
+    "Mail/lists/Inbox",
+    "Mail/台北",
+  ]
+
+  with_files(paths.map(path => (path, mail("same"))), () => {
+    expect run_command(command) == CommandResult {
+      stdout: lines([
+        "Entwürfe -> .Entw&APw-rfe: 1 message written",
+        "R&D.mbox -> .R&-D: 1 message written",
+        "example.org.sbd/2019.q1 -> .example_org.2019_q1: 1 message written",
+        "lists/Inbox -> .lists.Inbox: 1 message written",
+        "台北 -> .&U,BTFw-: 1 message written",
+        "5 messages written",
+      ]),
+    }
+
+    subfolders = [".&U,BTFw-", ".Entw&APw-rfe", ".R&-D", ".example_org.2019_q1", ".lists.Inbox"]
+    expect stored() == subfolders.map(place => "{place}/new [] same")
+    expect is_maildir("Maildir")
+  })
+}
+
+test "a tree carries on what was converted alone, even if it has moved" with scenarios {
+  with_files([("Mail/Inbox", mail("one"))], () => {
+    expect run_command("Mail/Inbox Maildir") == CommandResult { stdout: "1 message written\n" }
+    write_file("Moved/Broken", "garbage\n" + mail("lost"))
+    write_file("Moved/Broken.msf", index)
+    write_file("Moved/inbox.mbox", mail("one") + mail("two"))
+
+    result = run_command("--tree Moved Maildir")
+    expect result.exit_code == 1
+    expect result.stdout == "inbox.mbox -> .: 1 message written\n1 message written\n"
+    expect result.stderr.starts_with("mbox2maildir: Moved/Broken: it has an index, but")
+    expect stored() == ["new [] one", "new [] two"] and not is_folder("Maildir/.Broken")
+  })
+}
