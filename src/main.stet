@@ -1,6 +1,7 @@
 // mbox2maildir MBOX MAILDIR
 // mbox2maildir --tree FOLDER MAILDIR
 import cli
+import io
 import system
 import ./convert
 import ./failures
@@ -49,8 +50,12 @@ fn run_one(from: Path, to: Path, limits: BatchLimits) -> u8 {
 }
 
 fn run_tree(from: Path, to: Path, limits: BatchLimits) -> u8 {
-  is_all_in_place = tree.convert_tree(from, to, limits) catch error {
-    failures.report(error.unquoted())
+  is_all_in_place = tree.convert_tree(from, to, limits) catch e {
+    failures.report(match e {
+      io.Error(error) => error.unquoted()
+      failures.Failure(refusal) => refusal.message
+    })
+
     return 1
   }
 

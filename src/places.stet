@@ -1,8 +1,30 @@
 // Where each mailbox of a tree goes in the maildir, by the names that Dovecot gives its folders.
 import codec
+import system
 
 // The place that's the maildir itself. Any other is the name of one of its subfolders.
 pub const top = "."
+
+// Two mailboxes that would go to the same place.
+pub data Clash { first: Text, second: Text, place: Text }
+
+// `paths` are spelled as in a listing. One that isn't UTF-8 has no place.
+pub fn clashes_among(paths: [Text]) -> List<Clash> {
+  var owners = Map<Text, Text>(), clashes = List<Clash>()
+  for path in paths {
+    place = place_of(text_of(path) else continue)
+    if owners.get(place) is some(first) {
+      clashes.push(Clash { first, second: path, place })
+    } else {
+      owners[place] = path
+    }
+  }
+
+  clashes
+}
+
+// Returns none unless a path from a listing is UTF-8. A listing has stand-ins for other bytes.
+pub fn text_of(path: Str) -> Text? { system.raw_name_bytes(path).into_text() }
 
 // `path` is a mailbox's path under the tree's folder, such as Work.sbd/Clients.
 pub fn place_of(path: Str) -> Text {

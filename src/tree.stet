@@ -12,7 +12,16 @@ import ./survey { Survey }
 pub fn convert_tree(from: Path, to: Path, limits: BatchLimits) -> Bool {
   folder = io.Folder.open_to_read(from)
   real_path = io.real_path(from)
+  if overlap(from, to) {
+    fail Failure { message: "{from} and {to} are the same folder, or one is inside the other" }
+  }
+
   survey = Survey.of(folder)
+  if survey.mailboxes.is_empty() and not survey.has_gaps {
+    fail Failure { message: "{from}: there's no mailbox in it" }
+  }
+
+  refuse_clashes(folder, survey.mailboxes)
 
   var run = TreeRun { folder, real_path, target: MaildirTree.open(to), limits }
   var has_failed = survey.has_gaps or survey.has_broken, sum: Size = 0
@@ -28,6 +37,22 @@ pub fn convert_tree(from: Path, to: Path, limits: BatchLimits) -> Bool {
   not has_failed
 }
 
+// Only the first of these sees through a second mount of a folder.
+fn overlap(a: Path, b: Path) -> Bool {
+  io.is_same_file(a, b) or io.is_within(a, b) or io.is_within(b, a)
+}
+
+fn refuse_clashes(folder: io.Folder, mailboxes: [Text]) {
+  clashes = places.clashes_among(mailboxes)
+  if clashes.is_empty() { return }
+  for clash in clashes {
+    both = "{folder.name_of(clash.first)} and {folder.name_of(clash.second)}"
+    failures.report("{both} would both go to {clash.place}")
+  }
+
+  fail Failure { message: "nothing was converted, since each mailbox needs a place of its own" }
+}
+
 type TreeRun {
   folder: io.Folder,
   real_path: Text,  // the folder's
@@ -38,7 +63,7 @@ type TreeRun {
 
 // Converts one mailbox, prints its line, and returns the number of messages that were written.
 fn TreeRun.convert(edit self, path: Str) -> Size {
-  name = text_of(path) else fail Failure { message: "its name isn't UTF-8" }
+  name = places.text_of(path) else fail Failure { message: "its name isn't UTF-8" }
   place = places.place_of(name)
   written = failures.worded(@folder.name_of(path), () => {
     source = Mailbox.open_in(@folder, path)
@@ -57,9 +82,6 @@ fn TreeRun.report(self, path: Str, failure: Failure) {
   start = "{@folder.name_of(path)}: "
   failures.report(start + failure.message.trim_prefix(start))
 }
-
-// A listing has stand-ins for the bytes of a name that aren't UTF-8.
-fn text_of(path: Str) -> Text? { system.raw_name_bytes(path).into_text() }
 
 fn on_one_line(name: Str) -> Text {
   name.chars

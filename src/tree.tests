@@ -1,4 +1,6 @@
 // These tests run the command with --tree on a simulated machine, from Mail into Maildir.
+import file_details
+import io
 import server/scenarios { CommandResult, main_host, read_file, run_command, write_file }
 import ./failures { changed_advice }
 import ./main
@@ -42,6 +44,32 @@ fn is_maildir(path: Str) -> Bool {
 
 fn is_subfolder(place: Str) -> Bool {
   is_maildir("Maildir/{place}") and read_file("Maildir/{place}/maildirfolder") == ""
+}
+
+fn link(target: Path, at: Path) {
+  main_host().run_function(() => file_details.make_symlink(target, at))
+}
+
+fn chmod(path: Path, mode: Int) {
+  main_host().run_function(() => file_details.chmod(path, mode))
+}
+
+// Returns a line for all that's in a folder, at any depth, which changes if that does.
+fn listing(folder: Path) -> List<Text> {
+  main_host().run_function(() => {
+    io.walk(folder, _ => true, (_, _) => {}).map(entry => {
+      "{entry.name} {entry.stat.inode} {entry.stat.size} {entry.stat.modified.moment()}"
+    })
+  })
+}
+
+// Expects a run to be refused with no output and no change, and returns its standard error.
+fn refused(arguments: Str) -> Text {
+  before = listing(".")
+  result = run_command(arguments)
+  expect (result.exit_code, result.stdout) == (1, "")
+  expect listing(".") == before
+  result.stderr
 }
 
 test "a Thunderbird profile is converted, and later runs write only what's new" with scenarios {
@@ -150,16 +178,89 @@ test "identical mailboxes each get their own files, under Dovecot's names" with 
 }
 
 test "a tree carries on what was converted alone, even if it has moved" with scenarios {
-  with_files([("Mail/Inbox", mail("one"))], () => {
-    expect run_command("Mail/Inbox Maildir") == CommandResult { stdout: "1 message written\n" }
-    write_file("Moved/Broken", "garbage\n" + mail("lost"))
-    write_file("Moved/Broken.msf", index)
-    write_file("Moved/inbox.mbox", mail("one") + mail("two"))
+  with_files(
+    [("Mail/Inbox", mail("one")), ("Mail/a.b", mail("dot")), ("Mail/a_b", mail("bar"))],
+    () => {
+      expect refused(command)
+        .starts_with("mbox2maildir: Mail/a.b and Mail/a_b would both go to .a_b\n")
+      expect run_command("Mail/Inbox Maildir") == CommandResult { stdout: "1 message written\n" }
+      write_file("Moved/Broken", "garbage\n" + mail("lost"))
+      write_file("Moved/Broken.msf", index)
+      write_file("Moved/inbox.mbox", mail("one") + mail("two"))
 
-    result = run_command("--tree Moved Maildir")
-    expect result.exit_code == 1
-    expect result.stdout == "inbox.mbox -> .: 1 message written\n1 message written\n"
-    expect result.stderr.starts_with("mbox2maildir: Moved/Broken: it has an index, but")
-    expect stored() == ["new [] one", "new [] two"] and not is_folder("Maildir/.Broken")
+      result = run_command("--tree Moved Maildir")
+      expect result.exit_code == 1
+      expect result.stdout == "inbox.mbox -> .: 1 message written\n1 message written\n"
+      expect result.stderr.starts_with("mbox2maildir: Moved/Broken: it has an index, but")
+      expect stored() == ["new [] one", "new [] two"] and not is_folder("Maildir/.Broken")
+    },
+  )
+}
+
+test "two mailboxes with one place are refused, before any other is converted" with scenarios {
+  (first, second, place) = each(
+    ("INBOX", "inbox.mbox", "."),
+    ("Work", "Work.mbox", ".Work"),
+    ("a.sbd/b", "a/b", ".a.b"),
+    ("Inbox.sbd/x", "inbox/x", ".INBOX.x"),
+  )
+
+  with_files([("Mail/A", mail("a")), ("Mail/{first}", ""), ("Mail/{second}", mail("b"))], () => {
+    expect refused(command) == lines([
+      "mbox2maildir: Mail/{first} and Mail/{second} would both go to {place}",
+      "mbox2maildir: nothing was converted, since each mailbox needs a place of its own",
+    ])
+  })
+}
+
+test "a file that can't be read keeps its place, but one that isn't a mailbox has none"
+    with scenarios {
+  with_files([("Mail/a.b", "Junk\n"), ("Mail/a_b", mail("bar"))], () => {
+    expect run_command(command).exit_code == 0
+    chmod("Mail/a.b", 0)
+    expect refused(command).contains("Mail/a.b and Mail/a_b")
+  })
+}
+
+test "folders that overlap are refused, by whatever path" with scenarios {
+  (from, to) = each(
+    ("Mail", "./Mail/../Mail/Maildir"),
+    ("Mail", "Mail"),
+    ("Mail/", "Mail/."),
+    ("Mail", "Mail/.a/b/c"),
+    ("Mail/sub", "Mail"),
+    ("Mail", "."),
+    ("Mail", "link"),
+    ("Mail", "link/new"),
+    ("Mail", "link/../new"),
+    ("link", "Mail"),
+  )
+
+  with_files([("Mail/Inbox", mail("one")), ("Mail/sub/a", mail("a"))], () => {
+    link("Mail/sub", "link")
+    expect refused("--tree {from} {to}")
+      .ends_with(" are the same folder, or one is inside the other\n")
+  })
+}
+
+test "folders that only look as if they overlap are converted, and either may be a link"
+    with scenarios {
+  with_files([("Mail/Inbox", mail("one")), ("Maildir/other", "")], () => {
+    link("Mail", "from")
+    link("Maildir", "to")
+    expect run_command(each("--tree Mail Mail/../Maildir", "--tree from to/")).exit_code == 0
+    expect stored() == ["new [] one"]
+  })
+}
+
+test "a FOLDER that isn't a directory or has no mailbox is refused" with scenarios {
+  files = [("file", mail("one")), ("Mail/.a", ""), ("Mail/b.msf", ""), ("Mail/sub/c", "Junk\n")]
+  with_files(files, () => {
+    expect refused("--tree file Maildir") == "mbox2maildir: file: it isn't a folder\n"
+    expect refused("--tree gone Maildir").ends_with("gone: no such file or folder\n")
+    if each(false, true) { write_file("Mail/sub/c.msf", index) }
+    stderr = refused(command)
+    expect stderr.starts_with("mbox2maildir: Mail/sub/c: ")
+    expect stderr.ends_with("mbox2maildir: Mail: there's no mailbox in it\n")
   })
 }
