@@ -68,8 +68,8 @@ With `--tree`:
 - A folder or a link whose name is ignored is ignored too, with all that's in it, and with no warning.
 - What's skipped or can't be listed is reported before any mailbox is converted.
 - A name is too long when MAILDIR's disk says so.
-- A mailbox fails if its subfolder is a symbolic link, or if the disk takes it for that of an earlier
-  mailbox, as one that ignores case may. MAILDIR and FOLDER themselves may be links.
+- A mailbox fails if its subfolder is a symbolic link, or if the disk takes its name for a folder
+  that's spelled otherwise, as one that ignores case may. MAILDIR and FOLDER may be links.
 - A subfolder is only made for a mailbox, and not for the directories above one.
 - What a mailbox wrote before it failed stays, and isn't in the sum.
 - A control character in a name, other than a tab, is printed as an escape, such as `\x0a`.

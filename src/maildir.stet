@@ -14,6 +14,8 @@ const progress_name = "mbox2maildir.json"
 
 pub data DamagedProgress { path: Text, problem: Text }
 
+pub data UnusableSubfolder { path: Text, problem: Text }
+
 // `folder` is new or cur.
 pub data MessageFile { folder: Text, name: Text, bytes: [u8], received_at: Moment? }
 
@@ -37,7 +39,11 @@ fn Maildir.of(take root: io.Folder) -> Maildir {
 }
 
 // A maildir with subfolders. It holds no lock, since each of its places has its own.
-pub type MaildirTree { path: Path, root: io.Folder }
+pub type MaildirTree {
+  path: Path,
+  root: io.Folder,
+  listed: Set<Text> = Set(),  // the names in it, when it was last listed
+}
 
 pub fn MaildirTree.open(path: Path) -> MaildirTree {
   Maildir { root, .. } = Maildir.open(path)
@@ -45,13 +51,31 @@ pub fn MaildirTree.open(path: Path) -> MaildirTree {
 }
 
 // Like `Maildir.open`. It follows no link, since one could lead anywhere.
-pub fn MaildirTree.open_place(self, place: Str) -> Maildir {
+pub fn MaildirTree.open_place(edit self, place: Str) -> Maildir {
   if place == places.top { return Maildir.open(@path) }
 
-  @root.make_folders(place)
+  path = @root.name_of(place)
+  {
+    if @is_alias(place) {
+      fail UnusableSubfolder { path, problem: "the disk takes this name for another folder's" }
+    }
+
+    @root.make_folders(place)
+  } catch io.Error { reason: :invalid, .. } {
+    // Nothing else can be wrong with a place, which is one name in printable ASCII.
+    fail UnusableSubfolder { path, problem: "the name is too long" }
+  }
+
   subfolder = Maildir.of(@root.subfolder(place))
   subfolder.root.open_to_write("maildirfolder").close()
   subfolder
+}
+
+// A disk that ignores case would put the mailboxes Work and work in one folder.
+fn MaildirTree.is_alias(edit self, name: Str) -> Bool {
+  if @listed.has(name) or not @root.exists(name) { return false }
+  @listed = Set.of(@root.list_names())
+  not @listed.has(name)
 }
 
 pub fn Maildir.load_progress(self) -> Progress {

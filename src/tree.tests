@@ -1,6 +1,7 @@
 // These tests run the command with --tree on a simulated machine, from Mail into Maildir.
 import file_details
 import io
+import system
 import server/scenarios { CommandResult, main_host, read_file, run_command, write_file }
 import ./failures { changed_advice }
 import ./main
@@ -262,5 +263,133 @@ test "a FOLDER that isn't a directory or has no mailbox is refused" with scenari
     stderr = refused(command)
     expect stderr.starts_with("mbox2maildir: Mail/sub/c: ")
     expect stderr.ends_with("mbox2maildir: Mail: there's no mailbox in it\n")
+  })
+}
+
+// The mailboxes A and z come before and after any that a test adds.
+fn with_two_mailboxes(scene: fn()) {
+  with_files([("Mail/A", mail("a")), ("Mail/z", mail("z"))], scene)
+}
+
+// Expects a run to fail just once, with this message, and to convert those two.
+fn expect_failure(message: Str) {
+  expect run_command(command) == CommandResult {
+    exit_code: 1,
+    stdout: "A -> .A: 1 message written\nz -> .z: 1 message written\n2 messages written\n",
+    stderr: "mbox2maildir: {message}\n",
+  }
+
+  expect stored() == [".A/new [] a", ".z/new [] z"]
+}
+
+test "a mailbox or a directory that can't be read fails alone, and leaves no trace" with scenarios {
+  with_two_mailboxes(() => {
+    write_file("Mail/m/n", mail("n"))
+    path: Path = each("Mail/m", "Mail/m/n")
+    chmod(path, 0)
+    expect_failure("{path}: access is denied")
+    expect not is_folder("Maildir/.m.n")
+  })
+}
+
+test "a FOLDER isn't said to have no mailbox if part of it can't be listed" with scenarios {
+  with_files([("Mail/m/n", mail("n"))], () => {
+    chmod("Mail/m", 0)
+    expect run_command(command) == CommandResult {
+      exit_code: 1,
+      stdout: "0 messages written\n",
+      stderr: "mbox2maildir: Mail/m: access is denied\n",
+    }
+  })
+}
+
+test "damaged progress fails only its own mailbox, even in MAILDIR itself" with scenarios {
+  (path, progress) =
+    each(("Mail/Inbox", "Maildir/mbox2maildir.json"), ("Mail/m", "Maildir/.m/mbox2maildir.json"))
+
+  with_two_mailboxes(() => {
+    write_file(path, mail("m"))
+    write_file(progress, `{"crc32":"00000000","progress":{}}`)
+    expect_failure("{path}: {progress}: the progress is damaged: its checksum doesn't match")
+  })
+}
+
+test "a mailbox whose path isn't UTF-8 fails alone" with scenarios {
+  bad = system.decode_file_name(['m', 0xfc])
+  rest = each("", "/n")
+  with_two_mailboxes(() => {
+    write_file("Mail/{bad}{rest}", mail("m"))
+    expect_failure("Mail/m\\x\{fc}{rest}: its name isn't UTF-8")
+  })
+}
+
+test "a mailbox whose place is too long for the disk fails alone" with scenarios {
+  name = each("m".repeat(255), "m&".repeat(85), "m/".repeat(127) + "m")
+  with_two_mailboxes(() => {
+    write_file("Mail/{name}", mail("m"))
+    expect_failure("Mail/{name}: Maildir/{places.place_of(name)}: the name is too long")
+  })
+}
+
+test "a place of 255 bytes isn't too long" with scenarios {
+  name = "m".repeat(254)
+  with_files([("Mail/{name}", mail("m"))], () => {
+    expect run_command(command).exit_code == 0
+    expect stored() == [".{name}/new [] m"]
+  })
+}
+
+test "a link in MAILDIR isn't followed, wherever it leads" with scenarios {
+  with_two_mailboxes(() => {
+    write_file("Mail/m", mail("m"))
+    write_file("Maildir/.A/other", "")
+    write_file("outside/other", "")
+    link(each("../Mail", "../outside", "../outside/new", ".A", "."), "Maildir/.m")
+    before = listing("Mail") + listing("outside")
+    expect_failure("Mail/m: Maildir/.m: it's a symbolic link, which isn't followed")
+    expect listing("Mail") + listing("outside") == before
+  })
+}
+
+test "a disk that ignores case doesn't put two mailboxes in one place" with scenarios {
+  with_two_mailboxes(() => {
+    // One disk can't have both spellings of a mailbox's name, so these differ in their suffixes.
+    main_host().edit_disk(disk => disk.ignores_case = true)
+    write_file("Mail/a.mbox", mail("a"))
+    expect_failure("Mail/a.mbox: Maildir/.a: the disk takes this name for another folder's")
+    expect run_command(command).exit_code == 1
+  })
+}
+
+test "what a mailbox wrote before it failed isn't in the sum, or written again" with scenarios {
+  with_two_mailboxes(() => {
+    write_file("Mail/m", mail("1") + mail("2") + mail("3", "0001"))
+    main_host().run_function(() => io.make_folders("Maildir/.m/cur"))
+    chmod("Maildir/.m/cur", 0o500)
+    result = run_command(command)
+    expect result.exit_code == 1 and result.stderr.starts_with("mbox2maildir: Mail/m: ")
+    expect result.stdout.ends_with("\n2 messages written\n") and not result.stdout.contains(".m")
+    expect stored().has(".m/new [] 2")
+
+    chmod("Maildir/.m/cur", 0o700)
+    expect run_command(command).stdout.ends_with("\n1 message written\n")
+    expect stored()[1..4] == [".m/cur [S] 3", ".m/new [] 1", ".m/new [] 2"] and stored().size == 5
+  })
+}
+
+test "there's one warning about keywords for the whole tree" with scenarios {
+  tagged = mbox_of(["X-Keywords: work\nTo: b\n"])
+  with_files([("Mail/a", tagged), ("Mail/b", tagged)], () => {
+    result = run_command(command)
+    expect result.exit_code == 0
+    expect result.stderr
+      == "mbox2maildir: keywords such as work have no maildir flag, and are left out\n"
+  })
+}
+
+test "a name can't add a line to the output" with scenarios {
+  with_files([("Mail/a\tb\nc", mail("a"))], () => {
+    expect run_command(command).stdout
+      == "a\tb\\x0ac -> .a&AAk-b&AAo-c: 1 message written\n1 message written\n"
   })
 }
