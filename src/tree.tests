@@ -1,8 +1,9 @@
 // These tests run the command with --tree on a simulated machine, from Mail into Maildir.
 import file_details
 import io
+import sim
 import system
-import server/scenarios { CommandResult, main_host, read_file, run_command, write_file }
+import server/scenarios { CommandResult, main_host, power_loss, read_file, run_command, write_file }
 import ./failures { changed_advice }
 import ./main
 import ./samples { folder_data, mbox_of }
@@ -391,5 +392,140 @@ test "a name can't add a line to the output" with scenarios {
   with_files([("Mail/a\tb\nc", mail("a"))], () => {
     expect run_command(command).stdout
       == "a\tb\\x0ac -> .a&AAk-b&AAo-c: 1 message written\n1 message written\n"
+  })
+}
+
+const small_tree: List<(Text, Text)> = [
+  ("Mail/Inbox", mail("1")),
+  ("Mail/Work.sbd/Clients", mail("1") + mail("2", "0001") + mail("3")),
+]
+
+const small_tree_stored: List<Text> = [
+  ".Work.Clients/cur [S] 2",
+  ".Work.Clients/new [] 1",
+  ".Work.Clients/new [] 3",
+  "new [] 1",
+]
+
+const clients_alone = "Mail/Work.sbd/Clients Maildir/.Work.Clients"
+
+fn with_small_tree(scene: fn()) {
+  with_files(small_tree.map(file => (file.0[..], file.1)), scene)
+}
+
+test "whatever fails, each message of a tree ends up in exactly one file" with scenarios {
+  set_time_limit(120s)
+  with_small_tree(() => {
+    before = listing("Mail")
+    simulate(
+      () => for _ in 0..2 {
+        if run_command(command).exit_code == 0 { expect stored() == small_tree_stored }
+      }
+    )
+
+    expect run_command(command).exit_code == 0
+    power_loss()
+    expect stored() == small_tree_stored
+    expect is_maildir("Maildir") and is_subfolder(".Work.Clients")
+    expect listing("Mail") == before
+  })
+}
+
+test "whatever fails, either command carries on what the other began" with scenarios {
+  set_time_limit(120s)
+  (first, second) = each((command, clients_alone), (clients_alone, command))
+  with_small_tree(() => {
+    simulate(() => { _ = run_command(first) })
+    expect run_command(second).exit_code == 0
+    expect stored().first_items(3) == small_tree_stored[..3]
+
+    expect run_command(command).exit_code == 0
+    expect stored() == small_tree_stored and is_subfolder(".Work.Clients")
+  })
+}
+
+test "either command refuses a mailbox that has been rewritten since the other saw it"
+    with scenarios {
+  (first, second) = each(("--tree link/ Maildir", clients_alone), (clients_alone, command))
+  with_small_tree(() => {
+    link("Mail", "link")
+    expect run_command(first).exit_code == 0
+    write_file("Mail/Work.sbd/Clients", each("", mail("other")))
+    result = run_command(second)
+    expect result.exit_code == 1
+    expect result.stderr == "mbox2maildir: Mail/Work.sbd/Clients: {changed_advice}\n"
+  })
+}
+
+test "a tree's run and another at once write each message once" with scenarios {
+  set_time_limit(120s)
+  other = each(command, clients_alone)
+  with_small_tree(() => {
+    operation = each(1..=400)
+    (first, second) = sim.pause_at_file_operation(
+      operation,
+      1s,
+      () => run_command(command),
+      _ => run_command(other),
+    )
+
+    if operation == 400 { expect second is none }  // So no operation was left out.
+    expect first.exit_code == 0 and (second?.exit_code else 0) == 0
+    expect stored() == small_tree_stored
+  })
+}
+
+// Names for the parts of a path, with the place that each gives when it's first, and when it isn't.
+table Part | text: Str    | first: Str | later: Str {
+  inbox    | "inbox"      | "INBOX"    | "inbox"
+  apple    | "Inbox.mbox" | "INBOX"    | "Inbox"
+  plain    | "a"          | "a"        | "a"
+  children | "a.sbd"      | "a"        | "a"
+  dotted   | "a.b"        | "a_b"      | "a_b"
+  lined    | "a_b"        | "a_b"      | "a_b"
+  spaced   | "a &"        | "a &-"     | "a &-"
+  foreign  | "ü"          | "&APw-"    | "&APw-"
+}
+
+data DrawnMailbox { first: Part, second: Part?, is_empty: Bool }
+type DrawnTree = List<DrawnMailbox> where 1 <= it.size <= 5
+
+fn DrawnMailbox.path(self) -> Text { "{@first.text}{@second.map(part => "/{part.text}") else ""}" }
+
+fn DrawnMailbox.place(self) -> Text {
+  if @second is some(part) { return ".{@first.first}.{part.later}" }
+  if @first.first == "INBOX" { "." } else { ".{@first.first}" }
+}
+
+test "a tree matches a simple model" (drawn: DrawnTree) with scenarios {
+  // A name can't be both a file and a directory.
+  var mailboxes = drawn.filter(one => {
+    one.second is not none
+      or not drawn.any(other => other.first == one.first and other.second is not none)
+  })
+
+  mailboxes.sort_by(one => one.path())
+  mailboxes.dedup_by(one => one.path())
+  with_files([], () => {
+    var stdout = "", files = List<Text>()
+    for one in mailboxes {
+      write_file("Mail/{one.path()}", if one.is_empty { "" } else { mail(one.path()) })
+      count = if one.is_empty { "0 messages" } else { "1 message" }
+      stdout.add("{one.path()} -> {one.place()}: {count} written\n")
+      if not one.is_empty {
+        files.push("{one.place()}/new [] {one.path()}".trim_prefix("./"))
+      }
+    }
+
+    if Set.of(mailboxes.map(one => one.place())).size < mailboxes.size {
+      expect refused(command).contains(" would both go to ")
+      return
+    }
+
+    stdout.add(
+      if files.size == 1 { "1 message written\n" } else { "{files.size} messages written\n" }
+    )
+    expect run_command(command) == CommandResult { stdout }
+    expect stored() == files.sorted()
   })
 }
