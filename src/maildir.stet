@@ -52,6 +52,19 @@ pub fn MaildirTree.open(path: Path) -> MaildirTree {
 
 // Like `Maildir.open`. It follows no link, since one could lead anywhere.
 pub fn MaildirTree.open_place(edit self, place: Str) -> Maildir {
+  claim never uses files except [
+    files.read,
+    Maildir.open,
+    io.Folder.lock,
+    io.Folder.make_folders,
+    io.Folder.open_to_write,
+    io.File.close,
+  ]
+  claim before io.Folder.open_to_write(_, path) { path == "maildirfolder" }
+  claim before io.Folder.subfolder(_, path) { path == place }
+  claim before Maildir.open { place == places.top }
+  claim if succeeds { io.Folder.lock returned _ }
+
   if place == places.top { return Maildir.open(@path) }
 
   path = @root.name_of(place)

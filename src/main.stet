@@ -50,6 +50,8 @@ fn run_one(from: Path, to: Path, limits: BatchLimits) -> u8 {
 }
 
 fn run_tree(from: Path, to: Path, limits: BatchLimits) -> u8 {
+  claim (result == 0) == (tree.convert_tree returned true)
+
   is_all_in_place = tree.convert_tree(from, to, limits) catch e {
     failures.report(match e {
       io.Error(error) => error.unquoted()

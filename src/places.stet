@@ -8,11 +8,22 @@ pub const top = "."
 // Two mailboxes that would go to the same place.
 pub data Clash { first: Text, second: Text, place: Text }
 
-// `paths` are spelled as in a listing. One that isn't UTF-8 has no place.
+// `paths` are spelled as in a listing.
 pub fn clashes_among(paths: [Text]) -> List<Clash> {
+  claim result.is_empty() == are_apart(paths)
+
   var owners = Map<Text, Text>(), clashes = List<Clash>()
-  for path in paths {
-    place = place_of(text_of(path) else continue)
+  for at, path in paths {
+    invariant clashes.is_empty() == are_apart(paths[..at])
+    invariant every i in 0..at {
+      if place_of_listed(paths[i]) is some(taken) { owners.has(taken) }
+    }
+
+    invariant every taken, _ in owners {
+      any i in 0..at { place_of_listed(paths[i]) == some(taken) }
+    }
+
+    place = place_of_listed(path) else continue
     if owners.get(place) is some(first) {
       clashes.push(Clash { first, second: path, place })
     } else {
@@ -22,6 +33,17 @@ pub fn clashes_among(paths: [Text]) -> List<Clash> {
 
   clashes
 }
+
+// Whether no two of these mailboxes have the same place.
+pub spec fn are_apart(paths: [Text]) -> Bool {
+  every i in 0..paths.size {
+    place = place_of_listed(paths[i])
+    place is none or every earlier in 0..i { place_of_listed(paths[earlier]) != place }
+  }
+}
+
+// A mailbox has no place unless its path is UTF-8.
+pub fn place_of_listed(path: Str) -> Text? { place_of(try text_of(path)) }
 
 // Returns none unless a path from a listing is UTF-8. A listing has stand-ins for other bytes.
 pub fn text_of(path: Str) -> Text? { system.raw_name_bytes(path).into_text() }

@@ -10,6 +10,30 @@ import ./survey { Survey }
 
 // Returns whether all the mail is in place. It only fails before any mailbox has been converted.
 pub fn convert_tree(from: Path, to: Path, limits: BatchLimits) -> Bool {
+  // Nothing is created or changed unless the folders are apart, and so are the mailboxes' places.
+  claim never uses files except [files.read, MaildirTree.open, TreeRun.convert]
+  claim before TreeRun.convert { MaildirTree.open returned _ }
+  claim before MaildirTree.open {
+    io.is_within(from, to) returned false and io.is_within(to, from) returned false
+  }
+
+  claim before MaildirTree.open {
+    last Survey.of returned survey
+      and places.are_apart(survey.mailboxes)
+      and (survey.has_gaps or not survey.mailboxes.is_empty())
+  }
+
+  claim before TreeRun.convert(_, path) {
+    last Survey.of returned survey and survey.mailboxes.has(path)
+  }
+
+  // It only returns true if the whole tree was seen, and each mailbox in it was converted.
+  claim if succeeds and result {
+    last Survey.of returned survey
+      and not (survey.has_gaps or survey.has_broken)
+      and every path in survey.mailboxes { TreeRun.convert(path: path) returned _ }
+  }
+
   folder = io.Folder.open_to_read(from)
   real_path = io.real_path(from)
   if overlap(from, to) {
@@ -63,6 +87,12 @@ type TreeRun {
 
 // Converts one mailbox, prints its line, and returns the number of messages that were written.
 fn TreeRun.convert(edit self, path: Str) -> Size {
+  // This mailbox is read, and its own place is written.
+  claim before Mailbox.open_in(_, opened) { opened == path }
+  claim before MaildirTree.open_place(_, place) { places.place_of_listed(path) == some(place) }
+  claim never uses files except [files.read, MaildirTree.open_place, convert.convert_into]
+  claim if succeeds { last convert.convert_into returned count and count == result }
+
   name = places.text_of(path) else fail Failure { message: "its name isn't UTF-8" }
   place = places.place_of(name)
   written = failures.worded(@folder.name_of(path), () => {
