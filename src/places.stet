@@ -14,6 +14,7 @@ pub fn clashes_among(paths: [Text]) -> List<Clash> {
 
   var owners = Map<Text, Text>(), clashes = List<Clash>()
   for at, path in paths {
+    // Every clash so far has been found, since `owners` has just the places so far.
     invariant clashes.is_empty() == are_apart(paths[..at])
     invariant every i in 0..at {
       if place_of_listed(paths[i]) is some(taken) { owners.has(taken) }
