@@ -1,7 +1,9 @@
 # Notes
 
 ## Open questions
-None.
+- Should a message whose Gmail labels count lose the P that a stale field gives it? Its labels alone
+  are to decide its flags, but rule 8 has to hold, and no label means forwarded. Today it keeps P, and
+  so goes in cur even if it's unread.
 
 ## Rules that must always hold
 1. Every message except folder data ends up in exactly one file, however often the conversion is
@@ -22,6 +24,9 @@ None.
     its own mailbox's place, however often the run is interrupted. Exit code 0 means that all are there.
 12. Two mailboxes of a tree never share a place.
 13. Nothing under FOLDER is changed, and nothing is written outside MAILDIR, whatever the names.
+14. A message whose Gmail labels count has S exactly when none of them is `Unread`. They count if it has
+    Gmail's separator, and X-Gmail-Labels in its header.
+15. Every other message gets its flags and folder from its flag fields alone.
 
 ## Other rules
 - The flag fields, which are removed, are Status, X-Status, X-Keywords, X-UID, X-IMAPbase,
@@ -32,7 +37,15 @@ None.
   with either line ending. A value that isn't a hexadecimal number up to ffff gives none. If the
   field is repeated, the flags of each count.
 - The flags of all of a message's flag fields are added together, even where they disagree.
-- Keywords other than `$Forwarded` are left out, with one warning in each run, even of a tree.
+- Where Gmail's labels count, `Starred` gives F, `Draft` or `Drafts` D, and `Trash` T. The flag fields
+  are still removed, but can only give P, and don't mark the message as old. X-Gmail-Labels stays.
+- Only the first X-Gmail-Labels field counts. It's unfolded, decoded (RFC 2047), and then split at
+  commas that aren't between double quotes. A label is trimmed of spaces and tabs, and has to match
+  exactly, so `"Unread"` with its quotes doesn't. Other labels give no flag and no warning.
+- Quotes in the labels pair up from the left, and a last one with no partner hides no comma. An encoded
+  word in an unknown charset is read as it's written.
+- Keywords other than `$Forwarded` are left out, with one warning in each run, even of a tree, and even
+  where Gmail's labels count.
 - A message goes in new if it has no flag letter and isn't marked as old, and otherwise in cur.
 - Names in new have an info suffix too, and so end in `:2,`.
 - A resumed run's names have the process id of the run that began the conversion.
