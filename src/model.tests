@@ -65,3 +65,24 @@ pub fn header_sizes(message: [u8]) -> List<Size> {
 
   sizes + [size]
 }
+
+// Returns the letters for a list of Gmail's labels, once it has been unfolded and decoded.
+pub fn letters_for_labels(list: Str) -> Text {
+  pieces = list.split('"').list()
+  var hidden = List<Text>()
+  for i, piece in pieces {
+    is_between_quotes = i % 2 == 1 and i + 1 < pieces.size
+    hidden.push(piece.replace(",", if is_between_quotes { ";" } else { "," }))
+  }
+
+  labels = hidden.join("\"").split(',').map(label => label.trim_chars(ascii_set(" \t")))
+  [
+    ("D", labels.has("Draft") or labels.has("Drafts")),
+    ("F", labels.has("Starred")),
+    ("S", not labels.has("Unread")),
+    ("T", labels.has("Trash")),
+  ]
+    .filter(((_, is_given)) => is_given)
+    .map(((letter, _)) => letter)
+    .join("")
+}
