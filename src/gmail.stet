@@ -11,7 +11,38 @@ table Label | text: Str {
   trash     | "Trash"
 }
 
+const field_name = "X-Gmail-Labels"
+const byte_order_mark = "\u{feff}"
 const blanks = ascii_set(" \t")
+
+// Whether a separator that has this as its first word is Gmail's.
+pub fn is_id(word: [u8]) -> Bool {
+  word.strip_suffix("@xxx") is some(id) and not id.is_empty() and id.all(byte => byte.is_digit())
+}
+
+// Returns the unfolded value of the field whose labels count. Under another program's separator,
+// that program has had the message since, or a sender wrote the field.
+pub fn labels_field(message: mbox.Message) -> List<u8>? {
+  if not is_id(try message.sender.bytes.words().first()) { return none }
+  first_field_in(mime.Headers.parse(message.bytes).raw)
+}
+
+// extra/mime would add any line after the field that isn't a proper field itself.
+fn first_field_in(header: [u8]) -> List<u8>? {
+  var value: List<u8>? = none
+  for stored in (header.strip_prefix(byte_order_mark) else header).split('\n') {
+    line = stored.strip_suffix("\r") else stored
+    if edit value is some(begun) {
+      if line.first() is not some(' ' | '\t') { break }
+      begun.extend(line)
+    } else if line.starts_with_no_case_ascii(field_name) {
+      colon = line.skip(field_name.size, blanks)
+      if line.get(colon) == ':' { value = copy line[colon + 1..] }
+    }
+  }
+
+  value
+}
 
 // Returns the flags for the unfolded value of an X-Gmail-Labels field.
 pub fn flags_for(value: [u8]) -> List<mbox.Flag> {

@@ -5,6 +5,7 @@ import xxh
 import extra/mbox
 import extra/mime
 import ./flag_fields
+import ./gmail
 import ./names
 import ./splitter { Rules, Splitter }
 
@@ -160,8 +161,12 @@ fn to_mail(take message: mbox.Message) -> Mail {
     == flag_fields.without(message.bytes, mime.Headers.parse(message.bytes).raw.size)
   claim result.received_at == message.received_at
 
+  labels = gmail.labels_field(message)
   var bytes = take message.bytes
-  flags = flags_in(flag_fields.take_from(edit bytes))
+  var flags = flags_in(flag_fields.take_from(edit bytes))
+
+  // The keywords stay, since forwarded mail always has P, and no label stands for that.
+  if labels is some(value) { flags.standard = gmail.flags_for(value) }
   Mail { bytes, flags, received_at: message.received_at }
 }
 

@@ -10,7 +10,7 @@ import server/scenarios {
 import ./failures { changed_advice }
 import ./model
 import ./progress { Progress }
-import ./samples { folder_data, mbox_of, separator }
+import ./samples { folder_data, from_gmail, mbox_of, separator }
 import ./seal
 
 // With batches this small, a few messages are enough to fill several.
@@ -214,10 +214,6 @@ test "a sender's Content-Length doesn't merge Thunderbird's messages" with scena
   })
 }
 
-fn from_gmail(number: Int, text: Str) -> Text {
-  "From 165000000000000000{number}@xxx Mon Jan 06 12:00:00 +0000 2020\n{text}\n"
-}
-
 test "Content-Length is ignored under Gmail's separators, and trusted under others" with scenarios {
   body = "See this:\n\n{separator}Subject: inner\n\nb\n"
   contents = from_gmail(1, "Subject: one\nContent-Length: 86\n\n>From me\n")
@@ -233,6 +229,84 @@ test "Content-Length is ignored under Gmail's separators, and trusted under othe
       "Subject: outer\n\n{body}",
       "Subject: last\n\nb\n",
     ]
+  })
+}
+
+// Converts messages from Gmail, each with the fields that it keeps and then those that it loses,
+// and expects each file to have the letters that are given.
+fn expect_takeout(cases: [(Str, Str, Str)], ending: Str = "\n") {
+  var contents = "", files = List<Stored>()
+  for i, (kept, removed, letters) in cases {
+    rest = "Subject: {i}\n\nb\n"
+    contents.add(from_gmail(i, "{kept}{removed}{rest}").replace("\n", ending))
+    folder = if letters.is_empty() { "new" } else { "cur" }
+    files.push(Stored { folder, letters, text: "{kept}{rest}".replace("\n", ending) })
+  }
+
+  with_mailbox(contents, () => {
+    expect run_command("in out") == CommandResult { stdout: "{cases.size} messages written\n" }
+    expect stored() == files
+  })
+}
+
+test "what was read or starred in Gmail has S or F" with scenarios {
+  start = "X-GM-THRID: 1650000000000000001\nX-Gmail-Labels:"
+  expect_takeout(
+    [
+      ("{start} Archived,Opened,Category Updates\n", "", "S"),
+      ("{start} Sent,Starred\n", "", "FS"),
+      ("{start} Inbox,Unread\n", "", ""),
+      ("{start} Unread,Opened,Starred,Important\n", "", "F"),
+    ],
+    "\r\n",
+  )
+}
+
+test "Gmail's drafts have D and its trash has T, and other labels give nothing" with scenarios {
+  expect_takeout([
+    ("X-Gmail-Labels: Draft\n", "", "DS"),
+    ("X-Gmail-Labels: Drafts,Draft\n", "", "DS"),
+    ("X-Gmail-Labels: Trash,Opened\n", "", "ST"),
+    ("X-Gmail-Labels: Spam,Unread\n", "", ""),
+    ("X-Gmail-Labels:\n", "", "S"),
+  ])
+}
+
+test "stale flag fields are removed, and only count where Gmail gave no labels" with scenarios {
+  expect_takeout([
+    ("X-Gmail-Labels: Inbox,Unread\n", "Status: RO\nX-Status: AF\n", ""),
+    ("X-Gmail-Labels: Archived,Opened\n", "X-Mozilla-Status: 000c\n", "S"),
+    ("", "Status: RO\nX-Status: A\n", "RS"),
+  ])
+}
+
+test "the first field's labels are unfolded, decoded, split and matched exactly" with scenarios {
+  expect_takeout(
+    [
+      ("x-gmail-labels: Inbox , Unread ,\n Starred\n", "", "F"),
+      ("X-Gmail-Labels: =?UTF-8?Q?Unread,Caf=C3=A9,Starred?=\n", "", "F"),
+      ("X-Gmail-Labels: Opened,\"Old,Unread,Starred,Stuff\"\n", "", "S"),
+      ("X-Gmail-Labels: Unread later,Work/Trash,starred\n", "", "S"),
+      ("X-Gmail-Labels: Unread\nX-Gmail-Labels: Opened,Starred\n", "", ""),
+    ],
+    each("\n", "\r\n"),
+  )
+}
+
+test "forwarded mail keeps its P, whatever its labels" with scenarios {
+  expect_takeout([
+    ("X-Gmail-Labels: Unread\n", "X-Mozilla-Status: 100f\n", "P"),
+    ("X-Gmail-Labels: Starred\n", "X-Keywords: $Forwarded\n", "FPS"),
+    ("X-Gmail-Labels: $Forwarded\n", "", "S"),
+  ])
+}
+
+test "a keyword that's left out gets its warning, even beside labels" with scenarios {
+  with_mailbox(from_gmail(1, "X-Gmail-Labels: Home\nX-Keywords: work\n"), () => {
+    expect run_command("in out") == CommandResult {
+      stdout: "1 message written\n",
+      stderr: "mbox2maildir: keywords such as work have no maildir flag, and are left out\n",
+    }
   })
 }
 

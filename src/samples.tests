@@ -6,3 +6,7 @@ pub const folder_data = "X-IMAP: 1578 0000000003\nSubject: DON'T DELETE THIS MES
 pub fn mbox_of(messages: [Str]) -> Text {
   messages.map(message => "{separator}{message}\n").join("")
 }
+
+pub fn from_gmail(number: Int, text: Str) -> Text {
+  "From 16500000000000000{number.zero_pad(2)}@xxx Mon Jan 06 12:00:00 +0000 2020\n{text}\n"
+}

@@ -2,6 +2,7 @@
 // so each line is looked at here first.
 import io
 import extra/mbox
+import ./gmail
 
 // Builds from before the progress had a checksum took extra/mbox's word for where a message ends,
 // and needed no subject for folder data.
@@ -142,8 +143,7 @@ fn is_undated_separator(line: [u8]) -> Bool {
 fn Screen.keeps_senders_length(edit self, at: Size) -> Bool {
   end = @from_line_end(at) else return false
   word = @input.buffered()[at..end].words().get(1) else return true
-  if word == "-".bytes { return true }
-  word.strip_suffix("@xxx") is some(id) and not id.is_empty() and id.all(byte => byte.is_digit())
+  word == "-".bytes or gmail.is_id(word)
 }
 
 // The parser skips these before its first separator.

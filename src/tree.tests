@@ -6,7 +6,7 @@ import system
 import server/scenarios { CommandResult, main_host, power_loss, read_file, run_command, write_file }
 import ./failures { changed_advice }
 import ./main
-import ./samples { folder_data, mbox_of }
+import ./samples { folder_data, from_gmail, mbox_of }
 
 const command = "--tree Mail Maildir"
 const index = "// <!-- <mdb:mork:z v=\"1.4\"/> -->\n"
@@ -149,6 +149,36 @@ test "a Thunderbird profile is converted, and later runs write only what's new" 
     }
 
     expect stored().size == 9
+  })
+}
+
+test "in a tree too, labels count only in a header under Gmail's separator" with scenarios {
+  path = "Mail/All mail.mbox"
+  thunderbird = "X-Gmail-Labels: Opened,Starred\nSubject: thunderbird"
+  mutt = "X-Gmail-Labels: Unread,Trash\nSubject: mutt"
+  body = "body\n\nX-Gmail-Labels: Opened,Starred\n"
+  added = "X-Gmail-Labels: Inbox,Opened,Starred\nSubject: added"
+  contents = "From - Mon Mar 04 10:00:00 2019\nX-Mozilla-Status: 0000\n{thunderbird}\n\nb\n\n"
+    + mbox_of(["Status: RO\n{mutt}\n\nb\n"])
+    + from_gmail(20, "Subject: {body}")
+  files: List<Text> = [
+    ".All mail/cur [S] {mutt}",
+    ".All mail/new [] {thunderbird}",
+    ".All mail/new [] {body}",
+  ]
+  with_files([(path, contents)], () => {
+    expect run_command(command) == CommandResult {
+      stdout: lines(["All mail.mbox -> .All mail: 3 messages written", "3 messages written"]),
+    }
+
+    expect stored() == files
+
+    write_file(path, contents + from_gmail(21, "{added}\n\nb\n"))
+    expect run_command(command) == CommandResult {
+      stdout: lines(["All mail.mbox -> .All mail: 1 message written", "1 message written"]),
+    }
+
+    expect stored() == [".All mail/cur [FS] {added}"] + files
   })
 }
 
