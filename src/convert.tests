@@ -5,7 +5,7 @@ import unix { FakeProcess, FileControl }
 import xxh
 import extra/mbox
 import ./maildir
-import ./samples { folder_data, mbox_of }
+import ./samples { folder_data, from_gmail, mbox_of }
 import ./seal
 
 with Fs, Disk, FileInfo, FileControl = FakeDisk.new(), Process = FakeProcess.new()
@@ -101,6 +101,23 @@ test "files that an earlier run named without their P keep their names" {
   expect convert("in", "out", BatchLimits {}) == 1
   expect io.list_names("out/new") == [unread]
   expect io.list_names("out/cur") == [seen, third] and third.ends_with(":2,PS")
+  expect io.list_names("out/tmp") == []
+}
+
+test "files that an earlier run named without their labels' letters keep their names" {
+  io.save("in", from_gmail(1, "X-Gmail-Labels: Starred\n").repeat(2))
+  FileControl.rename_new_in.answer_next(:failed(:full))
+  expect convert("in", "out", pairs) fails io.Error { reason: :full, .. }
+
+  // That run was interrupted with one file in place, and the other still in tmp.
+  [first, second] = io.list_names("out/tmp") else panic("there are two messages")
+  unread = first.replace(":2,FS", ":2,")
+  io.rename("out/tmp/{first}", "out/new/{unread}")
+  io.rename("out/tmp/{second}", "out/tmp/{second.replace(":2,FS", ":2,")}")
+
+  expect convert("in", "out", pairs) == 1
+  expect io.list_names("out/new") == [unread]
+  expect io.list_names("out/cur") == [second] and second.ends_with(":2,FS")
   expect io.list_names("out/tmp") == []
 }
 

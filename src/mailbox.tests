@@ -4,7 +4,7 @@ import xxh
 import extra/mbox
 import ./model
 import ./names
-import ./samples { folder_data, mbox_of, separator }
+import ./samples { folder_data, from_gmail, mbox_of, separator }
 
 with Fs, Disk, FileInfo, FileControl = FakeDisk.new()
 
@@ -35,9 +35,13 @@ test "flag fields are taken from the header alone" {
   ]
 }
 
-fn letters_in(messages: [Text]) -> List<Text> {
-  batches = batches_of(mbox_of(messages.map(message => message[..])))
+fn letters_of(contents: Str, start: Size = 0) -> List<Text> {
+  batches = batches_of(contents, start)
   batches.flat_map(batch => batch.mail.map(mail => names.flag_letters(mail.flags)))
+}
+
+fn letters_in(messages: [Text]) -> List<Text> {
+  letters_of(mbox_of(messages.map(message => message[..])))
 }
 
 test "every Thunderbird status gives just its own letters" {
@@ -299,6 +303,73 @@ test "a message's own separator alone decides whether its Content-Length is trus
 
   expect texts_in(contents)
     == (earlier + texts + ["To: d\n"]).map(text => text.replace("\n", ending))
+}
+
+test "a message's own separator alone decides whether its labels count, even on resuming" {
+  own = each(Separator.all)
+  other = each(Separator.mutt, :gmail)
+  text = "X-Gmail-Labels: Starred\nX-Status: A\n\n"
+  (first, second) = ("{other.text}\n{text}", "{own.text}\n{text}")
+  letters: List<Text> = [other, own].map(line => if line is :gmail | :undated { "FS" } else { "R" })
+  expect letters_of(first + second) == letters
+  expect letters_of(first + second, first.size) == letters[1..]
+}
+
+test "Gmail's separator is known by its first word, however the rest is written" {
+  (word, letters) = each(
+    ("1@xxx", "F"),
+    ("{"9".repeat(5000)}@xxx", "F"),
+    ("1@XXX", ""),
+    ("<1@xxx>", ""),
+    ("- 1@xxx", ""),
+    ("ann 1@xxx", ""),
+  )
+
+  gap = each(" ", "  ", "\t")
+  date = each(
+    "Mon Jan 06 12:00:00 +0000 2020",
+    "Jan 06 12:00:00 2020",
+    "06-Jan-2020 12:00:00 +0000",
+    "12:00 2020",
+    "x Mon Feb 31 12:00:00 2020 remote from y",
+  )
+
+  line = "From {each("", " ")}{word}{gap}{date}{each("\n", "\r\n")}"
+  expect letters_of("{line}X-Gmail-Labels: Unread,Starred\n") == [letters]
+}
+
+// Lines that the header of a message from Gmail could have.
+table GmailLine | text: Str {
+  unread        | "X-Gmail-Labels: Unread"
+  starred       | "x-GMAIL-labels \t:Starred,"
+  near_miss     | "X-Gmail-Labels-Old: Draft"
+  indented      | "\tTrash"
+  inner         | " X-Gmail-Labels: Draft"
+  status        | "X-Status: A"
+  content       | "Content-Type: a/b; charset=utf-16"
+  stray         | "a,Draft"
+  empty         | ""
+}
+
+test "whatever lines a header has, only the first field of labels and its indented lines count" {
+  ending = each("\n", "\r\n")
+  var messages: List<Text> = [each("", "\u{feff}")]
+  for _ in 0..4 {
+    messages = messages.flat_map(above => GmailLine.all.map(line => "{above}{line.text}{ending}"))
+  }
+
+  for edit message in messages { message.add("{ending}X-Gmail-Labels: Drafts{ending}") }
+  mail = batches_of(messages.map(message => from_gmail(1, message)).join(""))
+    .flat_map(batch => batch.mail)
+  elsewhere =
+    batches_of(mbox_of(messages.map(message => message[..]))).flat_map(batch => batch.mail)
+  for i, message in messages {
+    header = message[..mime.Headers.parse(message).raw.size]
+    expected = model.labels_in(header).map(list => model.letters_for_labels(list))
+      else names.flag_letters(elsewhere[i].flags)
+    expect (message, names.flag_letters(mail[i].flags)) == (message, expected)
+    expect mail[i].bytes == elsewhere[i].bytes
+  }
 }
 
 test "under Thunderbird's separator, no length moves the end of a message, wherever a read ends" {

@@ -608,7 +608,20 @@ table Keywords | field: Str                           | letter: Str {
   other        | "X-Mozilla-Keys: $label1"            | ""
 }
 
+// Gmail's labels, as they're listed in its field.
+table Label | text: Str {
+  opened    | "Opened"
+  unread    | "Unread"
+  starred   | " Starred"
+  draft     | "Draft"
+  drafts    | "Drafts "
+  trash     | "Trash"
+  quoted    | `"a,Unread,Trash,b"`
+}
+
 data Drawn {
+  is_from_gmail: Bool,
+  labels: List<Label>?,
   flags: List<Flag>,
   status: List<Bit>?,
   status2: List<Bit>?,
@@ -622,6 +635,12 @@ fn Drawn.fields(self, ending: Str) -> Text {
   if @status2 is some(bits) { fields.push("X-Mozilla-Status2: 0000{hex_of(bits)}") }
   if @keywords is some(keywords) { fields.push(keywords.field) }
   fields.map(field => "{field}{ending}").join("")
+}
+
+fn Drawn.list(self) -> Text? { (try @labels).map(label => label.text).join(",") }
+
+fn Drawn.kept_fields(self, ending: Str) -> Text {
+  (@list().map(list => "X-Gmail-Labels:{list}{ending}") else "") + "To: b{ending}"
 }
 
 fn Drawn.expected(self, ending: Str) -> Stored {
@@ -638,10 +657,19 @@ fn Drawn.expected(self, ending: Str) -> Stored {
   if @keywords is some(keywords) { letters.push(keywords.letter) }
   letters.retain(letter => not letter.is_empty())
 
+  var is_old = @flags.has(:old)
+  if @is_from_gmail and @list() is some(list) {
+    is_old = false
+    letters.retain(letter => letter == "P")
+    letters.extend(
+      ["D", "F", "S", "T"].filter(letter => model.letters_for_labels(list).contains(letter))
+    )
+  }
+
   Stored {
-    folder: if @flags.is_empty() and letters.is_empty() { "new" } else { "cur" },
+    folder: if letters.is_empty() and not is_old { "new" } else { "cur" },
     letters: Set.of(letters).keys().sorted().join(""),
-    text: "To: b{ending}{ending}" + @body.map(line => "{line.text}{ending}").join(""),
+    text: "{@kept_fields(ending)}{ending}" + @body.map(line => "{line.text}{ending}").join(""),
   }
 }
 
@@ -649,8 +677,9 @@ test "matches a simple model" (messages: List<Drawn>, is_crlf: Bool) with scenar
   ending = if is_crlf { "\r\n" } else { "\n" }
   var contents = ""
   for message in messages {
-    contents.add("From a@b Thu Jan  2 03:04:05 2020{ending}")
-    contents.add("{message.fields(ending)}To: b{ending}{ending}")
+    sender = if message.is_from_gmail { "1@xxx" } else { "a@b" }
+    contents.add("From {sender} Thu Jan  2 03:04:05 2020{ending}")
+    contents.add("{message.fields(ending)}{message.kept_fields(ending)}{ending}")
     for line in message.body { contents.add("{line.quoted}{ending}") }
     contents.add(ending)
   }

@@ -66,6 +66,16 @@ pub fn header_sizes(message: [u8]) -> List<Size> {
   sizes + [size]
 }
 
+// Returns the unfolded value of a header's first X-Gmail-Labels field.
+pub fn labels_in(header: [u8]) -> Text? {
+  lines = lines_of(header)
+  start = try lines.find_where(line => name_in(line) == "x-gmail-labels")
+  var end = start + 1
+  while end < lines.size and is_indented(lines[end]) { end += 1 }
+  field = lines[start..end].join([]).utf8_lossy().replace("\r\n", "").replace("\n", "")
+  copy try field.cut(':').1
+}
+
 // Returns the letters for a list of Gmail's labels, once it has been unfolded and decoded.
 pub fn letters_for_labels(list: Str) -> Text {
   pieces = list.split('"').list()
