@@ -8,6 +8,7 @@ import subprocess
 
 REPEATS = 600_000
 SEPARATOR = b"From ann@example.org Thu Jan  2 03:04:05 2020\n"
+GMAIL_SEPARATOR = b"From 1650000000000000001@xxx Mon Jan 06 12:00:00 +0000 2020\n"
 
 # How a header begins, and what it then repeats, with a different number each time.
 SHAPES = [
@@ -23,10 +24,23 @@ SHAPES = [
     (b"Status:", b" O%d\n"),
 ]
 
-for index, (start, repeated) in enumerate(SHAPES):
+# The same for mail from Gmail, none of which has been read.
+LABELS = b"X-Gmail-Labels: Unread,"
+GMAIL_SHAPES = [
+    (LABELS, b" k%d,\n"),
+    (LABELS, b'"%d,'),
+    (LABELS, b" =?UTF-8?Q?k%d,?=\n"),
+    (LABELS, b"=?UTF-8?Q?%d"),
+    (LABELS, b"\nX-Gmail-Labels: Starred,%d"),
+]
+
+CASES = [(SEPARATOR + start, repeated) for start, repeated in SHAPES]
+CASES += [(GMAIL_SEPARATOR + start, repeated) for start, repeated in GMAIL_SHAPES]
+
+for index, (start, repeated) in enumerate(CASES):
     header = start + b"".join(repeated % number for number in range(REPEATS)).rstrip()
     with open("in", "wb") as mailbox:
-        mailbox.write(SEPARATOR + header + b"\nX-Keywords: $Forwarded\n\nb\n")
+        mailbox.write(header + b"\nX-Keywords: $Forwarded\n\nb\n")
 
     command = [os.environ["PROGRAM"], "in", f"out{index}"]
     subprocess.run(command, check=True, capture_output=True, timeout=30)

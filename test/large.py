@@ -15,6 +15,7 @@ import time
 COMMAND = [os.environ["PROGRAM"], "in", "out"]
 MESSAGES = int(sys.argv[1]) if len(sys.argv) > 1 else 20_000
 SEPARATOR = b"From ann@example.org Thu Jan  2 03:04:05 2020\n"
+GMAIL_SEPARATOR = b"From 1650000000000000001@xxx Mon Jan 06 12:00:00 +0000 2020\n"
 LINE = b"x" * 75 + b"\n"
 FLAGS = [
     (b"", ""),
@@ -22,6 +23,7 @@ FLAGS = [
     (b"X-Status: TAF\nStatus: R\n", "DFRS"),
     (b"X-Mozilla-Status: 1001\n", "PS"),
 ]
+LABELS = [(b"Inbox,Unread", ""), (b"Archived,Opened", "S"), (b"Trash,Starred", "FST")]
 rng = random.Random(1)
 
 
@@ -38,7 +40,13 @@ def write_mailbox():
             message = b"Subject: %d\n\n" % number + LINE * lines
             # These lines only look like separators, and one message has 200,000 of them.
             message += b"From - Bob\n" * (200_000 if number == MESSAGES - 3 else rng.randrange(3))
-            mailbox.write(SEPARATOR + fields + message + b"\n")
+            separator = SEPARATOR
+            if number % 3 == 0:
+                labels, label_letters = rng.choice(LABELS)
+                separator = GMAIL_SEPARATOR
+                message = b"X-Gmail-Labels: %s\n" % labels + message
+                letters = "".join(sorted(label_letters + ("P" if "P" in letters else "")))
+            mailbox.write(separator + fields + message + b"\n")
             expected.append((letters, hashlib.md5(message).digest()))
     return expected
 
