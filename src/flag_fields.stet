@@ -20,10 +20,7 @@ const indent = ascii_set(" \t")
 // Removes the flag fields from a message's header, and returns them.
 pub fn take_from(edit message: List<u8>) -> List<u8> {
   claim message == without(old message, mime.Headers.parse(old message).raw.size)
-  claim {
-    header = header_of(old message, mime.Headers.parse(old message).raw.size)
-    result == bytes_where(header, header.size, true)
-  }
+  claim result == within(old message, mime.Headers.parse(old message).raw.size)
 
   end = mime.Headers.parse(message).raw.size
   start = if message[..end].starts_with(byte_order_mark) { byte_order_mark.size } else { 0 }
@@ -37,6 +34,12 @@ pub spec fn without(message: [u8], end: Int) -> [u8] {
   if not 0 <= end <= message.size { return message }
   header = header_of(message, end)
   message[..end - header.size] + bytes_where(header, header.size, false) + message[end..]
+}
+
+// The flag fields in a message's first `end` bytes.
+pub spec fn within(message: [u8], end: Int) -> [u8] {
+  header = header_of(message, end)
+  bytes_where(header, header.size, true)
 }
 
 spec fn header_of(message: [u8], end: Int) -> [u8] {

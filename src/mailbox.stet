@@ -161,6 +161,17 @@ fn to_mail(take message: mbox.Message) -> Mail {
     == flag_fields.without(message.bytes, mime.Headers.parse(message.bytes).raw.size)
   claim result.received_at == message.received_at
 
+  // Labels replace all that the flag fields give, apart from keywords, and nothing else does.
+  claim {
+    fields = flag_fields.within(message.bytes, mime.Headers.parse(message.bytes).raw.size)
+    if gmail.labels_field(message) is some(value) {
+      gmail.are_flags_for(mime.decode_header_text(value).bytes, result.flags.standard)
+        and result.flags.keywords == flags_in(fields).keywords
+    } else {
+      result.flags == flags_in(fields)
+    }
+  }
+
   labels = gmail.labels_field(message)
   var bytes = take message.bytes
   var flags = flags_in(flag_fields.take_from(edit bytes))
