@@ -61,6 +61,8 @@ fn split(header: [u8]) -> Parts {
 
     // Each byte so far is in just one of the parts.
     invariant parts.kept == bytes_where(header, start, false)
+
+    // The other part has the rest.
     invariant parts.flag_fields == bytes_where(header, start, true)
 
     rest = header[start..]
