@@ -73,3 +73,66 @@ README.md or NOTES.md names each of these, apart from where I say so. I saw each
   to `Subject: a\nwrapped\nStatus: RO\n` when it has no body.
 - **Unread mail arrives as read** with the labels `Posteingang,Ungelesen` or `5" a,Unread,3" b`.
 - **A changed line.** In an mboxo mailbox, an author's `>From me` becomes `From me`.
+
+## 2027-01-07, of d5f5517
+The code is the same as above, so I looked elsewhere. These found nothing:
+- a kill, ENOSPC, EIO or EACCES at each file call of a small tree's run, and then a second run (2,600
+  tries), and the order of its syncs;
+- 883 drawn mailboxes with known answers, which mix five kinds of separator and both line endings, have
+  separators near multiples of 64 KiB, and grow between runs;
+- every Content-Length for one body, dates from the year 1 to 9999, and labels in several charsets;
+- 802 odd mailbox names, paths that aren't UTF-8, and links or a pipe in place of a maildir's parts;
+- a message of 2.3 GB, and 23 other large shapes, of which the slowest took 14 seconds.
+
+The disk failures were injected, so a real power cut and a real mail program are still untried. `SEP`
+is as above. Unless I say otherwise, each run exits with 0 and gives no warning.
+
+### Bugs, worst first
+All three need unusual input.
+
+1. **Mail whose lines end in CR alone is erased if it begins with a flag field.** Old Mac programs wrote
+   such lines. The mailbox is `SEP\nStatus: RO\rSubject: Hi\r\rHello.\r\n`.
+   - Right: a file that has the subject and the text, or else a refusal, as when the separator ends in
+     CR too. SPEC.md keeps every byte but the flag fields.
+   - Seen: `1 message written`, and the file is empty. `SEP\nSubject: Hi\nStatus: RO\r\rHello.\r\n`
+     loses its body in the same way.
+
+2. **A body with no blank line before it loses lines if it mentions a `Content-` field.**
+
+       SEP
+       Subject: Log
+       The server said
+       Status: 404
+       Content-Type: text/html
+       and hung up.
+
+   - Right: the message unchanged. NOTES.md says that a line like `The server said` "begins the body,
+     unless the header goes on properly after it", and this ends in more text, with no blank line.
+     With `Server:` in place of `Content-Type:`, it's unchanged.
+   - Seen: `Status: 404` is gone. With `X-Status: D` in its place, the message also gets T.
+
+3. **A tree is split between two maildirs if MAILDIR is renamed during the run.** FOLDER has `B`, with
+   20,000 messages, `Inbox` and `Z`. While `B` is being converted, run `mv Maildir Moved`.
+   - Right: all three in one maildir, or exit code 1 (rule 11 of NOTES.md).
+   - Seen: `.B` and `.Z` are in Moved, which has no mail of its own. Inbox's is in a new Maildir.
+
+### Known gaps, for the owner to decide
+These are in addition to the list above. I saw each, and each could hurt.
+
+- **Mail that's moved during a tree's run is missed.** While `B` is being converted, move a message from
+  `C` to `A`. It gets no file until the next run, though rule 11 says that exit code 0 means that all
+  are there. README.md does say to close Thunderbird first.
+- **Lost body lines.** `Subject: Order\nDear Bob,\nStatus: shipped\n  2 lamps\n\nThanks.\n` loses the
+  `Status` line and the next, since its header seems to go on properly. So it does with a line of one
+  space in place of `Dear Bob,`.
+- **Unread mail arrives as read** if Thunderbird's `X-Mozilla-Status: 0000` has a stale `Status: RO`
+  beside it, since the flags of all fields are added together.
+- **Skipped mailboxes.** With `--tree` and no `.msf`, one whose lines end in CR, or whose first separator
+  has a two-digit year, "isn't a mailbox". That's a warning, with exit code 0. Skipping 300 MB of the
+  first kind took 900 MB of memory, which README.md doesn't list.
+- **An unnoticed rewrite.** If a mailbox is reordered in place during a run, and keeps its size and
+  modification time, one message is lost and another repeated.
+- **An empty maildir passes for a full one.** Remove new, cur and tmp to start again, and leave the
+  progress. The run says `0 messages written`.
+- **Repeated mail.** After a kill in mid-batch, move the 500 files that had arrived to another folder.
+  The next run writes them all again.
