@@ -120,6 +120,20 @@ test "a sender's words in Status and X-Status give no flags" with scenarios {
   })
 }
 
+test "mail whose lines end in CR alone isn't taken for a flag field" with scenarios {
+  hi = "Status: RO\rSubject: Hi\r\rHello.\r\n"
+  mixed = "Subject: Mixed\nStatus: RO\r\rHello.\r\n"
+  double = "Subject: Double\r\n\r\nHello.\r\n"
+  with_mailbox(mbox_of([hi, mixed, "Status: RO\r\r\n{double}"]), () => {
+    expect run_command("in out") == CommandResult { stdout: "3 messages written\n" }
+    expect stored() == [
+      Stored { folder: "new", letters: "", text: hi },
+      Stored { folder: "new", letters: "", text: mixed },
+      Stored { folder: "cur", letters: "S", text: double },
+    ]
+  })
+}
+
 test "there's one warning about keywords that are left out" with scenarios {
   tagged = "X-Keywords: $Forwarded work\nTo: b\n"
   with_mailbox(mbox_of([tagged, tagged, tagged]), () => {

@@ -182,6 +182,26 @@ test "in a tree too, labels count only in a header under Gmail's separator" with
   })
 }
 
+test "in a tree too, forwarded mail from Gmail keeps its P, and old Mac mail its text"
+    with scenarios {
+  labels = "X-Gmail-Labels: Inbox,Unread\n"
+  hi = "Status: RO\rSubject: Hi\r\rHello.\r\n"
+  files = [
+    ("Mail/Inbox", from_gmail(1, "{labels}X-Mozilla-Status: 1001\nSubject: sent on\n\nb\n")),
+    ("Mail/Old", mbox_of([hi])),
+  ]
+
+  with_files(files, () => {
+    for (count, sum) in [("1 message", "2 messages"), ("0 messages", "0 messages")] {
+      expect run_command(command) == CommandResult {
+        stdout: "Inbox -> .: {count} written\nOld -> .Old: {count} written\n{sum} written\n",
+      }
+
+      expect stored() == [".Old/new [] {hi}", "cur [P] {labels}Subject: sent on"]
+    }
+  })
+}
+
 test "identical mailboxes each get their own files, under Dovecot's names" with scenarios {
   paths = [
     "Mail/Entwürfe",
