@@ -96,11 +96,25 @@ spec fn has_flag_name(rest: [u8]) -> Bool {
   }
 }
 
-// A byte is in a flag field if the nearest line that isn't indented begins with such a name.
+spec fn begins_unindented_line(header: [u8], at: Int) -> Bool {
+  0 <= at < header.size and (at == 0 or header[at - 1] == '\n') and header[at] is not ' ' | '\t'
+}
+
+// Whether the field that begins at `start` has a CR with anything but CR or LF next.
+spec fn has_text_after_cr(header: [u8], start: Int) -> Bool {
+  start >= 0 and any at in start + 1..header.size {
+    header[at - 1] == '\r'
+      and header[at] is not '\r' | '\n'
+      and every i in start + 1..at { not begins_unindented_line(header, i) }
+  }
+}
+
+// A byte is in a flag field if the nearest line that isn't indented begins with such a name, and that
+// field has no text after a CR.
 spec fn is_flag_byte(header: [u8], at: Int) -> Bool {
   if not 0 <= at < header.size { return false }
-  if (at == 0 or header[at - 1] == '\n') and header[at] is not ' ' | '\t' {
-    has_flag_name(header[at..])
+  if begins_unindented_line(header, at) {
+    has_flag_name(header[at..]) and not has_text_after_cr(header, at)
   } else {
     is_flag_byte(header, at - 1)
   }

@@ -182,6 +182,31 @@ test "whatever lines a header has, it loses only flag fields, and they give its 
   }
 }
 
+test "however each of a message's lines ends, none goes but a flag field's, or gives a flag" {
+  lines: List<Text> = ["Status: R", "X-Keywords: $Forwarded ", "\t", "To: b", "Hello", ""].flat_map(
+    line => ["\n", "\r\n", "\r\r\n", "\r"].map(ending => line + ending)
+  )
+  var messages: List<Text> = [""]
+  for _ in 0..3 {
+    messages = messages.flat_map(above => lines.map(line => above + line))
+  }
+
+  last = each("", "Hello")
+  for edit message in messages { message.add("{last}\n") }
+  mail = batches_of(mbox_of(messages.map(message => message[..]))).flat_map(batch => batch.mail)
+  for i, message in messages {
+    kept = mail[i].bytes.utf8_lossy()
+    for text in ["To: b", "Hello"] {
+      expect (message, kept.count(text)) == (message, message.count(text))
+    }
+
+    for (text, letter) in [("Status", "S"), ("X-Keywords", "P")] {
+      is_given = names.flag_letters(mail[i].flags).contains(letter)
+      expect (message, is_given) == (message, kept.count(text) < message.count(text))
+    }
+  }
+}
+
 test "whichever byte of a header is damaged, it loses only flag fields" {
   header = "Status: RO\nTo: a,\n b\nX-Status: F\n A\nX-UID: 7\nCc: c\nX-IMAPbase: 1 2\n"
     + "X-Keywords: a\nContent-Length: 999999\nX-Mozilla-Status: 1001\n"

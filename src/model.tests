@@ -36,16 +36,22 @@ fn name_in(line: [u8]) -> Text? {
 
 // Returns a message without the flag fields in its first `header_size` bytes.
 pub fn without_flag_fields(message: [u8], header_size: Size) -> List<u8> {
-  var kept = List<u8>(), is_removed = false
+  var fields = List<List<u8>>()
   for line in lines_of(message[..header_size]) {
-    if not is_indented(line) {
-      is_removed = name_in(line) is some(name) and removed_names.any(removed => removed == name)
+    if is_indented(line) and not fields.is_empty() {
+      fields[fields.size - 1].extend(line)
+    } else {
+      fields.push(line)
     }
-
-    if not is_removed { kept.extend(line) }
   }
 
-  kept + message[header_size..]
+  fields.filter(field => not is_flag_field(field)).join([]) + message[header_size..]
+}
+
+fn is_flag_field(field: [u8]) -> Bool {
+  name_in(field) is some(name)
+    and removed_names.any(removed => removed == name)
+    and field.split('\r').list()[1..].all(rest => rest.first() is none | some('\n'))
 }
 
 // Returns where a message's header could end. That's at the first empty line, and a well-formed
