@@ -33,6 +33,8 @@
   Content-Length, X-Mozilla-Status, X-Mozilla-Status2 and X-Mozilla-Keys.
 - A field is one line and the indented lines after it. A line that's neither a field nor indented is
   never removed, and gives no flags. It begins the body, unless the header goes on properly after it.
+- A field that holds a CR with anything but CR or LF next isn't a flag field, whatever its name. It
+  stays whole, and has no flags or keywords, so it gives no P either.
 - X-Mozilla-Status is read in the same way for all of its flags: in either case, folded or not, and
   with either line ending. A value that isn't a hexadecimal number up to ffff gives none. If the
   field is repeated, the flags of each count.

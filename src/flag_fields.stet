@@ -49,15 +49,13 @@ spec fn header_of(message: [u8], end: Int) -> [u8] {
 
 data Parts { kept: List<u8> = [], flag_fields: List<u8> = [] }
 
-// An indented line goes wherever the line above it went.
 fn split(header: [u8]) -> Parts {
   claim result.kept == bytes_where(header, header.size, false)
   claim result.flag_fields == bytes_where(header, header.size, true)
 
-  var parts = Parts {}, start = 0, is_in_flag_field = false
+  var parts = Parts {}, start = 0
   while start < header.size {
-    invariant start == 0 or start == header.size or header[start - 1] == '\n'
-    invariant is_in_flag_field == is_flag_byte(header, start - 1)
+    invariant start == 0 or start == header.size or begins_unindented_line(header, start)
 
     // Each byte so far is in just one of the parts.
     invariant parts.kept == bytes_where(header, start, false)
@@ -65,15 +63,44 @@ fn split(header: [u8]) -> Parts {
     // The other part has the rest.
     invariant parts.flag_fields == bytes_where(header, start, true)
 
-    rest = header[start..]
-    line = rest[..min(rest.find_or_end('\n') + 1, rest.size)]
-    if not indent.has(line[0]) { is_in_flag_field = begins_flag_field(rest) }
-    proof line_goes_whole(header, start, start + line.size)
-    if is_in_flag_field { parts.flag_fields.extend(line) } else { parts.kept.extend(line) }
-    start += line.size
+    end = field_end(header, start)
+    proof field_goes_whole(header, start, end)
+    if is_flag_field(header, start, end) {
+      parts.flag_fields.extend(header[start..end])
+    } else {
+      parts.kept.extend(header[start..end])
+    }
+
+    start = end
   }
 
   parts
+}
+
+// Returns the end of the line at `start`, and of the indented lines after it.
+fn field_end(header: [u8], start: Size) -> Size {
+  require start < header.size
+  claim start < result and is_one_field(header, start, result)
+  claim result == header.size or begins_unindented_line(header, result)
+
+  var end = start + 1
+  while end < header.size and (header[end - 1] != '\n' or indent.has(header[end])) { end += 1 }
+  end
+}
+
+// Old Mac programs ended a line with CR alone, so what follows one may be the rest of the message.
+fn is_flag_field(header: [u8], start: Size, end: Size) -> Bool {
+  proved require start < end and is_one_field(header, start, end)
+  proved require start == 0 or begins_unindented_line(header, start)
+  proved require end == header.size or begins_unindented_line(header, end)
+  claim result == is_flag_byte(header, start)
+
+  if not begins_flag_field(header[start..]) { return false }
+  for at in start + 1..end {
+    if header[at - 1] == '\r' and header[at] is not '\r' | '\n' { return false }
+  }
+
+  true
 }
 
 fn begins_flag_field(rest: [u8]) -> Bool {
@@ -100,6 +127,10 @@ spec fn begins_unindented_line(header: [u8], at: Int) -> Bool {
   0 <= at < header.size and (at == 0 or header[at - 1] == '\n') and header[at] is not ' ' | '\t'
 }
 
+spec fn is_one_field(header: [u8], start: Int, end: Int) -> Bool {
+  end <= header.size and every i in start + 1..end { not begins_unindented_line(header, i) }
+}
+
 // Whether the field that begins at `start` has a CR with anything but CR or LF next.
 spec fn has_text_after_cr(header: [u8], start: Int) -> Bool {
   start >= 0 and any at in start + 1..header.size {
@@ -109,8 +140,8 @@ spec fn has_text_after_cr(header: [u8], start: Int) -> Bool {
   }
 }
 
-// A byte is in a flag field if the nearest line that isn't indented begins with such a name, and that
-// field has no text after a CR.
+// A byte is in a flag field if the nearest line that isn't indented begins with such a name, and
+// that field has no text after a CR.
 spec fn is_flag_byte(header: [u8], at: Int) -> Bool {
   if not 0 <= at < header.size { return false }
   if begins_unindented_line(header, at) {
@@ -127,9 +158,9 @@ spec fn bytes_where(header: [u8], end: Int, is_flag: Bool) -> [u8] {
   if is_flag_byte(header, end - 1) == is_flag { earlier + [header[end - 1]] } else { earlier }
 }
 
-proof fn line_goes_whole(header: [u8], start: Int, end: Int) {
+proof fn field_goes_whole(header: [u8], start: Int, end: Int) {
   require 0 <= start < end <= header.size
-  require every i in start..end - 1 { header[i] != '\n' }
+  require is_one_field(header, start, end)
 
   spec is_flag = is_flag_byte(header, start)
   claim is_flag_byte(header, end - 1) == is_flag
@@ -137,5 +168,5 @@ proof fn line_goes_whole(header: [u8], start: Int, end: Int) {
     == bytes_where(header, start, is_flag) + header[start..end]
   claim bytes_where(header, end, not is_flag) == bytes_where(header, start, not is_flag)
 
-  if end > start + 1 { line_goes_whole(header, start, end - 1) }
+  if end > start + 1 { field_goes_whole(header, start, end - 1) }
 }

@@ -92,10 +92,12 @@ test "whichever byte is in a status, it gives all of its flags or none, and spoi
 
   mail = batches_of(contents.join([])).flat_map(batch => batch.mail)
   for byte in 0..256 {
-    counts = "{letters} \t\r\n".bytes.has(u8(byte))
+    is_kept = byte == '\r' and at < letters.size
+    counts = "{letters} \t\r\n".bytes.has(u8(byte)) and not is_kept
     expected = Set.of(if counts { flags + others } else { others })
     expect (byte, Set.of(mail[byte].flags.standard)) == (byte, expected)
-    expect mail[byte].bytes == "To: b\n".bytes
+    kept = if is_kept { "{written}:{letters[..at]}\r{letters[at..]}{ending}" } else { "" }
+    expect mail[byte].bytes == "{kept}To: b\n".bytes
   }
 }
 
@@ -205,6 +207,11 @@ test "however each of a message's lines ends, none goes but a flag field's, or g
       expect (message, is_given) == (message, kept.count(text) < message.count(text))
     }
   }
+}
+
+test "a flag field may end in CR at the very end of the mailbox" {
+  contents = "{separator}To: b\nStatus: R{each("\r", "\r\r")}"
+  expect texts_in(contents) == ["To: b\n"] and letters_of(contents) == ["S"]
 }
 
 test "whichever byte of a header is damaged, it loses only flag fields" {
