@@ -134,6 +134,33 @@ test "mail whose lines end in CR alone isn't taken for a flag field" with scenar
   })
 }
 
+test "a body with no blank line before it keeps the fields that it mentions" with scenarios {
+  said = "The server said\n"
+  rest = "Content-Type: text/html\nand hung up.\n"
+  wrapped = "Content-Type: text/plain;\n charset=utf-8\n\nb\n"
+
+  // Each has what comes before the field that it loses, that field, the rest, and its letters.
+  cases: List<(Text, Text, Text, Text)> = [
+    ("Subject: log\n", "", "{said}Status: 404\n{rest}", ""),
+    ("Subject: gone\n", "", "{said}X-Status: D\n{rest}", ""),
+    ("Subject: later\n", "", "{said}Status: RO\n{rest}\nThat was all.\n", ""),
+    ("Subject: wrapped\nwith no indent\n", "Status: RO\n", wrapped, "S"),
+    ("Subject: early\n", "X-Status: F\n", "{said}Status: RO\n{rest}", "F"),
+  ]
+
+  contents = cases.map(((above, field, below, _)) => mbox_of([above + field + below])).join("")
+  with_mailbox(contents, () => {
+    expect run_command("in out") == CommandResult { stdout: "5 messages written\n" }
+    expect stored() == cases.map(((above, _, below, letters)) => {
+      Stored {
+        folder: if letters.is_empty() { "new" } else { "cur" },
+        letters,
+        text: above + below,
+      }
+    })
+  })
+}
+
 test "there's one warning about keywords that are left out" with scenarios {
   tagged = "X-Keywords: $Forwarded work\nTo: b\n"
   with_mailbox(mbox_of([tagged, tagged, tagged]), () => {
