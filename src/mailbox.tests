@@ -148,23 +148,22 @@ table HeaderLine | text: Str                | letters: Str {
   indented       | "\tStatus: o"            | ""
   stray          | "Dear Fred"              | ""
   parameter      | "a=T"                    | ""
+  from           | "From bob"               | ""
+  boundary       | "--b"                    | ""
   empty          | ""                       | ""
 }
 
-// Returns what a message could be left with, and its letters, for each place that its header could
-// end.
-fn outcomes_of(message: Str) -> List<(Text, Text)> {
-  model.header_sizes(message).map(size => {
-    // The indented line's word spoils a Status or X-Status field that it continues.
-    var header = message[..size].replace("\r", "")
-    for line in [HeaderLine.status, :x_status] {
-      header = header.replace("{line.text}\n{HeaderLine.indented.text}", "")
-    }
+// Returns what a message should be left with, and its letters.
+fn outcome_of(message: Str) -> (Text, Text) {
+  // The indented line's word spoils a Status or X-Status field that it continues.
+  var header = message[..model.header_size(message)].replace("\r", "")
+  for line in [HeaderLine.status, :x_status] {
+    header = header.replace("{line.text}\n{HeaderLine.indented.text}", "")
+  }
 
-    present = HeaderLine.all.filter(line => header.contains(line.text))
-    letters = present.map(line => line.letters).sorted().join("")
-    (model.without_flag_fields(message, size).utf8_lossy(), letters)
-  })
+  present = HeaderLine.all.filter(line => header.contains(line.text))
+  letters = present.map(line => line.letters).sorted().join("")
+  (model.without_flag_fields(message).utf8_lossy(), letters)
 }
 
 test "whatever lines a header has, it loses only flag fields, and they give its letters" {
@@ -174,13 +173,16 @@ test "whatever lines a header has, it loses only flag fields, and they give its 
     messages = messages.flat_map(above => HeaderLine.all.map(line => "{above}{line.text}{ending}"))
   }
 
-  for edit message in messages { message.add("{ending}X-UID: 1{ending}") }
+  if each(true, false) {
+    for edit message in messages { message.add("{ending}X-UID: 1{ending}") }
+  }
+
   contents = messages.map(message => "{separator}{message}{ending}").join("")
   mail = batches_of(contents).flat_map(batch => batch.mail)
   expect mail.size == messages.size
   for i, message in messages {
     outcome = (mail[i].bytes.utf8_lossy(), names.flag_letters(mail[i].flags))
-    expect outcomes_of(message).has(outcome)
+    expect (message, outcome) == (message, outcome_of(message))
   }
 }
 
@@ -226,10 +228,7 @@ test "whichever byte of a header is damaged, it loses only flag fields" {
   contents = messages.flat_map(message => concat([separator, message, "\n"]))
   mail = batches_of(contents).flat_map(batch => batch.mail)
   expect mail.size == messages.size
-  for i, message in messages {
-    allowed = model.header_sizes(message).map(size => model.without_flag_fields(message, size))
-    expect allowed.has(mail[i].bytes)
-  }
+  for i, message in messages { expect mail[i].bytes == model.without_flag_fields(message) }
 }
 
 test "folder data is skipped at the top, and is mail anywhere else" {
@@ -390,13 +389,14 @@ test "whatever lines a header has, only the first field of labels and its indent
     messages = messages.flat_map(above => GmailLine.all.map(line => "{above}{line.text}{ending}"))
   }
 
-  for edit message in messages { message.add("{ending}X-Gmail-Labels: Drafts{ending}") }
+  last = each("", "Bye{ending}")
+  for edit message in messages { message.add("{last}{ending}X-Gmail-Labels: Drafts{ending}") }
   mail = batches_of(messages.map(message => from_gmail(1, message)).join(""))
     .flat_map(batch => batch.mail)
   elsewhere =
     batches_of(mbox_of(messages.map(message => message[..]))).flat_map(batch => batch.mail)
   for i, message in messages {
-    header = message[..mime.Headers.parse(message).raw.size]
+    header = message[..model.header_size(message)]
     expected = model.labels_in(header).map(list => model.letters_for_labels(list))
       else names.flag_letters(elsewhere[i].flags)
     expect (message, names.flag_letters(mail[i].flags)) == (message, expected)

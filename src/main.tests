@@ -778,9 +778,7 @@ test "a damaged mailbox is converted or refused, just as it's read whole" (
 
     expect exit_code == 0
     expect message_paths().filter_map(path => scenarios.read_file_bytes(path))
-      == messages.map(message => {
-        model.without_flag_fields(message.bytes, mime.Headers.parse(message.bytes).raw.size)
-      })
+      == messages.map(message => model.without_flag_fields(message.bytes))
   })
 }
 

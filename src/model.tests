@@ -34,10 +34,10 @@ fn name_in(line: [u8]) -> Text? {
   name.utf8_lossy().lower_ascii()
 }
 
-// Returns a message without the flag fields in its first `header_size` bytes.
-pub fn without_flag_fields(message: [u8], header_size: Size) -> List<u8> {
+pub fn without_flag_fields(message: [u8]) -> List<u8> {
+  end = header_size(message)
   var fields = List<List<u8>>()
-  for line in lines_of(message[..header_size]) {
+  for line in lines_of(message[..end]) {
     if is_indented(line) and not fields.is_empty() {
       fields[fields.size - 1].extend(line)
     } else {
@@ -45,7 +45,7 @@ pub fn without_flag_fields(message: [u8], header_size: Size) -> List<u8> {
     }
   }
 
-  fields.filter(field => not is_flag_field(field)).join([]) + message[header_size..]
+  fields.filter(field => not is_flag_field(field)).join([]) + message[end..]
 }
 
 fn is_flag_field(field: [u8]) -> Bool {
@@ -54,22 +54,21 @@ fn is_flag_field(field: [u8]) -> Bool {
     and field.split('\r').list()[1..].all(rest => rest.first() is none | some('\n'))
 }
 
-// Returns where a message's header could end. That's at the first empty line, and a well-formed
-// header has no other answer. Programs differ on whether an earlier line that's no field ends it.
-pub fn header_sizes(message: [u8]) -> List<Size> {
-  var sizes = List<Size>(), size: Size = 0, has_field = false
-  for line in lines_of(message) {
-    if line == "\n".bytes or line == "\r\n".bytes { break }
-    if name_in(line) is not none {
-      has_field = true
-    } else if not (has_field and is_indented(line)) {
-      sizes.push(size)
-    }
+// Returns the size of a message's header, without the blank line after it.
+pub fn header_size(message: [u8]) -> Size {
+  var lines = lines_of(message.strip_prefix("\u{feff}") else message)
+  first = lines.first() else return 0
+  if name_in(first) is none and not first.starts_with("From ") { return 0 }
 
-    size += line.size
+  mark_size = message.size - lines.join([]).size
+  blank = lines.find_where(line => line.replace("\r", "") == "\n".bytes)
+  lines.truncate(blank else lines.size)
+  if lines[1..].find_where(line => name_in(line) is none and not is_indented(line)) is some(stray) {
+    last = lines.last_where(line => not is_indented(line)) else panic("that line isn't indented")
+    if blank is none or name_in(last) is none { lines.truncate(1 + stray) }
   }
 
-  sizes + [size]
+  Size(mark_size + lines.join([]).size)
 }
 
 // Returns the unfolded value of a header's first X-Gmail-Labels field.
