@@ -1,6 +1,9 @@
 # Notes
 
 ## Open questions
+- Should a line like `--boundary` always begin the body? README.md's one rule has no exception for it. So
+  if no blank line comes before a MIME message's first part, that part's header counts as the
+  message's, and loses any Content-Length or Status field.
 - Should a message whose Gmail labels count lose the P that a stale field gives it? Its labels alone
   are to decide its flags, but rule 8 has to hold, and no label means forwarded. Today it keeps P, and
   so goes in cur even if it's unread.
@@ -32,7 +35,8 @@
 - The flag fields, which are removed, are Status, X-Status, X-Keywords, X-UID, X-IMAPbase,
   Content-Length, X-Mozilla-Status, X-Mozilla-Status2 and X-Mozilla-Keys.
 - A field is one line and the indented lines after it. A line that's neither a field nor indented is
-  never removed, and gives no flags. It begins the body, unless the header goes on properly after it.
+  never removed, and gives no flags. README.md says when it begins the body. A `From ` line at the very
+  top never does, and a line of nothing but CRs counts as blank.
 - A field that holds a CR with anything but CR or LF next isn't a flag field, whatever its name. It
   stays whole, and has no flags or keywords, so it gives no P either.
 - X-Mozilla-Status is read in the same way for all of its flags: in either case, folded or not, and

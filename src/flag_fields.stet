@@ -1,6 +1,6 @@
 // Takes the flag fields out of a message, and nothing else. extra/mbox would also take any line
 // after one that isn't a proper field, and would read flags from its text.
-import extra/mime
+import ./headers
 
 const flag_names: List<Text> = [
   "Status",
@@ -19,10 +19,10 @@ const indent = ascii_set(" \t")
 
 // Removes the flag fields from a message's header, and returns them.
 pub fn take_from(edit message: List<u8>) -> List<u8> {
-  claim message == without(old message, mime.Headers.parse(old message).raw.size)
-  claim result == within(old message, mime.Headers.parse(old message).raw.size)
+  claim message == without(old message, headers.size(old message))
+  claim result == within(old message, headers.size(old message))
 
-  end = mime.Headers.parse(message).raw.size
+  end = headers.size(message)
   start = if message[..end].starts_with(byte_order_mark) { byte_order_mark.size } else { 0 }
   Parts { kept, flag_fields } = split(message[start..end])
   message.replace_range(start, end, kept)

@@ -1,6 +1,7 @@
 // Reads a message's flags from the labels that Gmail's Takeout gives it.
 import extra/mbox
 import extra/mime
+import ./headers
 
 // The labels that mean something. An export in another language has other names for them.
 table Label | text: Str {
@@ -24,7 +25,7 @@ pub fn is_id(word: [u8]) -> Bool {
 // that program has had the message since, or a sender wrote the field.
 pub fn labels_field(message: mbox.Message) -> List<u8>? {
   if not is_id(try message.sender.bytes.words().first()) { return none }
-  first_field_in(mime.Headers.parse(message.bytes).raw)
+  first_field_in(message.bytes[..headers.size(message.bytes)])
 }
 
 // extra/mime would add any line after the field that isn't a proper field itself.

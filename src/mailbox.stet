@@ -6,6 +6,7 @@ import extra/mbox
 import extra/mime
 import ./flag_fields
 import ./gmail
+import ./headers
 import ./names
 import ./splitter { Rules, Splitter }
 
@@ -137,7 +138,9 @@ spec fn mail_among(messages: [mbox.Message], is_at_top: Bool, rules: Rules) -> [
   messages[if has_folder_data { 1 } else { 0 }..].map(message => to_mail(message))
 }
 
-// extra/mbox accepts any message with an X-IMAP field, even a sender's.
+// extra/mbox accepts any message with an X-IMAP field, even a sender's. This keeps extra/mime's
+// rule for where a header ends, since another could change the counts of a conversion that has
+// begun.
 fn is_folder_data(message: mbox.Message, rules: Rules) -> Bool {
   header = mime.Headers.parse(message.bytes)
   has_folders_numbers(header) and (rules is :older or has_folders_subject(header))
@@ -157,13 +160,12 @@ fn has_folders_subject(header: mime.Headers) -> Bool {
 fn is_number(word: [u8]) -> Bool { word.all(byte => byte.is_digit()) }
 
 fn to_mail(take message: mbox.Message) -> Mail {
-  claim result.bytes
-    == flag_fields.without(message.bytes, mime.Headers.parse(message.bytes).raw.size)
+  claim result.bytes == flag_fields.without(message.bytes, headers.size(message.bytes))
   claim result.received_at == message.received_at
 
   // Labels replace all that the flag fields give, apart from keywords, and nothing else does.
   claim {
-    fields = flag_fields.within(message.bytes, mime.Headers.parse(message.bytes).raw.size)
+    fields = flag_fields.within(message.bytes, headers.size(message.bytes))
     if gmail.labels_field(message) is some(value) {
       gmail.are_flags_for(mime.decode_header_text(value).bytes, result.flags.standard)
         and result.flags.keywords == flags_in(fields).keywords

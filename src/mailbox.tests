@@ -278,6 +278,11 @@ test "the message at the top is only skipped if its header has a folder's number
     == if is_folder_data { ["To: c\n"] } else { [text, "To: c\n"] }
 }
 
+test "folder data is known by its fields, even where they come after a stray line" {
+  text = "To: b\nstray\nContent-Type: a/b\n" + folder_data.replace("\n\n", "\n")
+  expect texts_in(mbox_of([text, "To: c\n"])) == ["To: c\n"]
+}
+
 test "real mail at the top is kept, though Dovecot has added its own field" {
   expect texts_in(mbox_of(["X-IMAPbase: 1578 3\nTo: b\n"])) == ["To: b\n"]
 }

@@ -3,6 +3,7 @@
 import io
 import extra/mbox
 import ./gmail
+import ./headers { next_line }
 
 // Builds from before the progress had a checksum took extra/mbox's word for where a message ends,
 // and needed no subject for folder data.
@@ -168,9 +169,4 @@ fn Screen.line_end(edit self, start: Size) -> Size {
   }
 
   end
-}
-
-// Returns the position after the next LF, or else the end.
-fn next_line(bytes: [u8], at: Size) -> Size {
-  min(at + bytes[at..].find_or_end('\n') + 1, bytes.size)
 }
