@@ -446,6 +446,22 @@ test "a mailbox that has been rewritten, cut or continued in mid-message is refu
   })
 }
 
+test "a mailbox that's replaced during a run is reported, and what was written stays"
+    with scenarios {
+  with_mailbox(sample, () => {
+    write_file("compacted", mbox_of(["To: new\n"]))
+    process = scenarios.start_command("in out")
+    while stored().is_empty() { wait(1ms) }
+    main_host().run_function(() => io.rename("compacted", "in", durable: false))
+
+    expect process.wait_for_exit(10s) == 1
+    expect process.stdout() == ""
+    expect process.stderr() == "mbox2maildir: in: it has changed since it was read\n"
+    expect run_command("in out") == failure("in: {changed_advice}")
+    expect stored() == sample_files
+  })
+}
+
 test "a file that wasn't a mailbox leaves no trace, and can be mended" with scenarios {
   with_mailbox("Junk\n" + sample, () => {
     expect run_command("in out").exit_code == 1

@@ -428,6 +428,22 @@ test "what a mailbox wrote before it failed isn't in the sum, or written again" 
   })
 }
 
+test "mail that's moved into a finished mailbox is reported, and the next run writes it"
+    with scenarios {
+  with_two_mailboxes(() => {
+    process = scenarios.start_command(command)
+    while not is_folder("Maildir/.z") { scenarios.wait(1ms) }
+    write_file("Mail/A", mail("a") + mail("moved"))
+
+    expect process.wait_for_exit(10s) == 1
+    expect process.stdout()
+      == "A -> .A: 1 message written\nz -> .z: 1 message written\n2 messages written\n"
+    expect process.stderr() == "mbox2maildir: Mail/A: it has changed since it was read\n"
+    expect run_command(command).exit_code == 0
+    expect stored() == [".A/new [] a", ".A/new [] moved", ".z/new [] z"]
+  })
+}
+
 test "there's one warning about keywords for the whole tree" with scenarios {
   tagged = mbox_of(["X-Keywords: work\nTo: b\n"])
   with_files([("Mail/a", tagged), ("Mail/b", tagged)], () => {
