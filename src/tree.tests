@@ -444,6 +444,61 @@ test "mail that's moved into a finished mailbox is reported, and the next run wr
   })
 }
 
+// What another program might do to Mail/A. The first four each alter just one thing about it.
+type Change = replace | grow | cut | touch | remove | move_folder | replace_folder | link_to_itself
+
+fn Change.make(self) {
+  was = io.stat("Mail/A") else panic("it's there until now")
+  match self {
+    :replace => io.save("Mail/A", mail("b"), durable: false)
+    :grow => io.open_to_write("Mail/A", durable: false).add(mail("b"))
+    :cut => io.open_to_write("Mail/A", durable: false).resize(10)
+    :touch => file_details.set_times("Mail/A", system.FileTime.from_seconds(1), was.modified)
+    :remove => io.remove("Mail/A", durable: false)
+    :move_folder => io.rename("Mail", "Moved", durable: false)
+    :replace_folder => {
+      Change.move_folder.make()
+      io.make_folders("Mail", durable: false)
+      Change.replace.make()
+    }
+    :link_to_itself => {
+      Change.remove.make()
+      file_details.make_symlink("A", "Mail/A")
+    }
+  }
+
+  if self is :replace | :grow | :cut {
+    file_details.set_times("Mail/A", was.modified, was.modified)
+  }
+}
+
+test "however and whenever a mailbox changes while there's mail to write, the run says so"
+    with scenarios {
+  set_time_limit(120s)
+  (arguments, count, limit) = each(("Mail/A Maildir/.A", 1, 120), (command, 2, 300))
+  change = each(Change.all)
+  with_two_mailboxes(() => {
+    operation = each(1..=limit)
+    (result, is_during) = sim.pause_at_file_operation(
+      operation,
+      1s,
+      () => run_command(arguments),
+      _ => {
+        has_begun = is_folder("Maildir/.A")
+        is_unfinished = stored().count(file => file.contains("/new ")) < count
+        main_host().run_function(() => change.make())
+        has_begun and is_unfinished
+      },
+    )
+
+    if operation == limit { expect is_during is none }  // So no operation was left out.
+    if is_during == true {
+      expect result.exit_code == 1
+      expect result.stderr.count("Mail/A: it has changed since it was read\n") == 1
+    }
+  })
+}
+
 test "there's one warning about keywords for the whole tree" with scenarios {
   tagged = mbox_of(["X-Keywords: work\nTo: b\n"])
   with_files([("Mail/a", tagged), ("Mail/b", tagged)], () => {
