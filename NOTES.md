@@ -30,6 +30,7 @@
 14. A message whose Gmail labels count has S exactly when none of them is `Unread`. They count if it has
     Gmail's separator, and X-Gmail-Labels in its header.
 15. Every other message gets its flags and folder from its flag fields alone.
+16. Exit code 0 means that every mailbox was still as the run had read it, within README.md's limits.
 
 ## Other rules
 - The flag fields, which are removed, are Status, X-Status, X-Keywords, X-UID, X-IMAPbase,
@@ -63,7 +64,9 @@
 - Where a Content-Length field is trusted, that body's `>From ` lines are left alone.
 - A file's modification time is the date on its separator line, if that has one.
 - New files and folders are private to the user.
-- The mailbox has to be a regular file. It isn't locked, and a run stops if it changes meanwhile.
+- The mailbox has to be a regular file. It isn't locked, and its conversion stops if it's edited
+  meanwhile. If it's replaced or removed, the file that was opened is converted to its end, and then the
+  run fails. Without `--tree`, a run that fails prints no count.
 - Progress is saved after every 1,000 messages or 16 MiB. Each run first reads the whole mailbox, to
   recognize it.
 - A file of an interrupted run's last batch, which the progress doesn't cover yet, is written again
@@ -90,6 +93,7 @@ With `--tree`:
 - A mailbox fails if its subfolder is a symbolic link, or if the disk takes its name for a folder
   that's spelled otherwise, as one that ignores case may. MAILDIR and FOLDER may be links.
 - A subfolder is only made for a mailbox, and not for the directories above one.
-- What a mailbox wrote before it failed stays, and isn't in the sum.
+- What a mailbox wrote before it failed stays, and isn't in the sum unless its line had been printed.
+- A mailbox has changed if a link has taken the place of it or of its directory, even one that leads to it.
 - A control character in a name, other than a tab, is printed as an escape, such as `\x0a`.
 - Each place is locked only while its own mailbox is converted.

@@ -16,12 +16,29 @@ pub fn convert(from: Path, to: Path, limits: BatchLimits) -> Size {
   claim never uses files except [files.read, Maildir.open, convert_into]
   claim if succeeds { convert_into returned _ }
 
-  source = Mailbox.open(from)
-  path = io.real_path(from)
-  _ = source.has_message_at(0)  // What isn't a mailbox is refused before anything is created.
+  // It only succeeds if, after all the work, the path still leads to the file as it was opened.
+  claim before convert_into { io.stat never called }
+  claim if succeeds {
+    any Mailbox.open returned source {
+      any io.stat(path) returned some(now) { path == from and now == source.opened_as }
+    }
+  }
 
-  var warning = KeywordWarning {}
-  convert_into(source, path, Maildir.open(to), limits, edit warning)
+  source = Mailbox.open(from)
+  written = {
+    path = io.real_path(from)
+    _ = source.has_message_at(0)  // What isn't a mailbox is refused before anything is created.
+
+    var warning = KeywordWarning {}
+    convert_into(source, path, Maildir.open(to), limits, edit warning)
+  } catch e {
+    // A change can cause other failures, as when a read finds that the mailbox has been cut.
+    mailbox.confirm("{from}", source.opened_as, () => io.stat(from))
+    fail e
+  }
+
+  mailbox.confirm("{from}", source.opened_as, () => io.stat(from))
+  written
 }
 
 // `path` is the mailbox's absolute path, with no link in it.

@@ -19,7 +19,7 @@ pub data Batch { mail: List<Mail>, end: Size }
 // A batch ends with the message that reaches either of these.
 pub data BatchLimits { messages: Size = 1000, bytes: Size = 16 << 20 }
 
-pub type Mailbox { file: io.File, opened_as: io.Stat }
+pub type Mailbox { file: io.File, pub readonly opened_as: io.Stat }
 
 pub fn Mailbox.open(path: Path) -> Mailbox { Mailbox.of(file_details.open_regular_file(path)) }
 
@@ -36,6 +36,13 @@ pub fn Mailbox.size(self) -> Size { Size(@opened_as.size) }
 // Offsets mean nothing in a mailbox that a mail program has rewritten.
 fn Mailbox.fail_if_changed(self) {
   if @file.stat() != @opened_as { fail @file.error(:changed) }
+}
+
+// Fails unless `look` finds the very file that was opened, with the same size and time. A mail
+// program may have put another at its path, which the open file doesn't show.
+pub fn confirm(name: Str, opened_as: io.Stat, look: fn() -> io.Stat? fails io.Error) {
+  now = look() catch io.Error { reason: :missing | :not_folder | :link | :invalid, .. } { none }
+  if now != opened_as { fail io.Error { path: name, reason: :changed } }
 }
 
 // Returns a checksum of the first n bytes, for each n in `sizes` that the mailbox reaches.

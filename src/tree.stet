@@ -34,6 +34,13 @@ pub fn convert_tree(from: Path, to: Path, limits: BatchLimits) -> Bool {
       and every path in survey.mailboxes { TreeRun.convert(path: path) returned _ }
   }
 
+  // And only if each was still as it had been opened, once all of them had been converted.
+  claim before TreeRun.convert { TreeRun.confirm never called }
+  claim if succeeds and result {
+    last Survey.of returned survey
+      and every path in survey.mailboxes { TreeRun.confirm(from: from, path: path) returned _ }
+  }
+
   folder = io.Folder.open_to_read(from)
   real_path = io.real_path(from)
   if overlap(from, to) {
@@ -54,6 +61,13 @@ pub fn convert_tree(from: Path, to: Path, limits: BatchLimits) -> Bool {
       run.report(path, failure)
       has_failed = true
       continue
+    }
+  }
+
+  for path in survey.mailboxes {
+    run.confirm(from, path) catch error {
+      run.report(path, Failure { message: error.unquoted() })
+      has_failed = true
     }
   }
 
@@ -83,6 +97,8 @@ type TreeRun {
   target: MaildirTree,
   limits: BatchLimits,
   warning: KeywordWarning = KeywordWarning {},
+  opened_as: Map<Text, io.Stat> = Map(),  // by each mailbox's path under the folder
+  reported: Set<Text> = Set(),
 }
 
 // Converts one mailbox, prints its line, and returns the number of messages that were written.
@@ -92,11 +108,15 @@ fn TreeRun.convert(edit self, path: Str) -> Size {
   claim before MaildirTree.open_place(_, place) { places.place_of_listed(path) == some(place) }
   claim never uses files except [files.read, MaildirTree.open_place, convert.convert_into]
   claim if succeeds { last convert.convert_into returned count and count == result }
+  claim if succeeds {
+    any Mailbox.open_in returned source { @opened_as.get(path) == source.opened_as }
+  }
 
   name = places.text_of(path) else fail Failure { message: "its name isn't UTF-8" }
   place = places.place_of(name)
   written = failures.worded(@folder.name_of(path), () => {
     source = Mailbox.open_in(@folder, path)
+    @opened_as[path] = source.opened_as
     _ = source.has_message_at(0)  // It may have changed, or have been unreadable, in the survey.
     target = @target.open_place(place)
     convert.convert_into(source, "{@real_path}/{path}", target, @limits, edit @warning)
@@ -107,10 +127,24 @@ fn TreeRun.convert(edit self, path: Str) -> Size {
   written
 }
 
-// Some failures only name a file in the maildir.
-fn TreeRun.report(self, path: Str, failure: Failure) {
+// Fails if a mailbox that was opened has changed since. The folder is opened again, as it too may
+// have been replaced.
+fn TreeRun.confirm(self, from: Path, path: Str) {
+  claim if succeeds and @opened_as.get(path) is some(opened_as) {
+    any io.Folder.stat(_, looked_at) returned some(now) { looked_at == path and now == opened_as }
+  }
+
+  opened_as = @opened_as.get(path) else return
+  mailbox.confirm(@folder.name_of(path), opened_as, () => io.Folder.open_to_read(from).stat(path))
+}
+
+// Some failures only name a file in the maildir. A change that stopped a mailbox's conversion is
+// found again at the end, but is only reported once.
+fn TreeRun.report(edit self, path: Str, failure: Failure) {
   start = "{@folder.name_of(path)}: "
-  failures.report(start + failure.message.trim_prefix(start))
+  message = start + failure.message.trim_prefix(start)
+  if not @reported.has(message) { failures.report(message) }
+  @reported.add(message)
 }
 
 fn on_one_line(name: Str) -> Text {

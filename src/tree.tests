@@ -459,7 +459,7 @@ fn Change.make(self) {
     :replace_folder => {
       Change.move_folder.make()
       io.make_folders("Mail", durable: false)
-      Change.replace.make()
+      io.save("Mail/A", mail("b"), durable: false)
     }
     :link_to_itself => {
       Change.remove.make()
