@@ -273,6 +273,24 @@ test "Content-Length is ignored under Gmail's separators, and trusted under othe
   })
 }
 
+test "mail that was delivered twice keeps its flags, with a Content-Length or without"
+    with scenarios {
+  first = "From bob@example.org Thu Jan  2 03:04:05 2020\n"
+  fields = "Status: RO\nX-Status: F\nX-Keywords: $Forwarded\nContent-Length: 9\n"
+  contents = mbox_of([
+    ">{first}Subject: twice\n{fields}\n>From me\n",
+    ">{first}Subject: plain\nStatus: RO\n\n>From me\n",
+  ])
+
+  with_mailbox(contents, () => {
+    expect run_command("in out") == CommandResult { stdout: "2 messages written\n" }
+    expect stored() == [
+      Stored { folder: "cur", letters: "FPS", text: "{first}Subject: twice\n\n>From me\n" },
+      Stored { folder: "cur", letters: "S", text: "{first}Subject: plain\n\nFrom me\n" },
+    ]
+  })
+}
+
 // Converts messages from Gmail, each with the fields that it keeps and then those that it loses,
 // and expects each file to have the letters that are given.
 fn expect_takeout(cases: [(Str, Str, Str)], ending: Str = "\n") {
