@@ -294,6 +294,45 @@ test "quoting is undone, unless a Content-Length field gives the body's size" {
   expect texts_in(mbox_of(["To: b\nContent-Length: {body.size}\n\n{body}"])) == ["To: b\n\n{body}"]
 }
 
+// Takes one > from each of these lines that the mailbox has quoted.
+fn unquoted(lines: Str) -> Text {
+  "\n{lines}".replace("\n>From ", "\nFrom ").replace("\n>>From ", "\n>From ")[1..]
+}
+
+test "whatever lines a header has, a correct Content-Length only changes how its body is quoted" {
+  ending = each("\n", "\r\n")
+  choices = [">From a", ">>From a", ">Fromage", ">From : a", " >From a", "To: b", "Status: R", "b"]
+  var tops: List<Text> = [""]
+  for _ in 0..3 {
+    tops = tops.flat_map(above => choices.map(line => "{above}{line}{ending}"))
+  }
+
+  body = each("b\n", ">From c\n>>From d\n").replace("\n", ending)
+  last = each("", "X-Status: F\n", ">From e\n").replace("\n", ending)
+  is_correct = each(true, false)
+  length = if is_correct { body.size } else { 999_999 }
+  messages = tops.map(top => "{top}Content-Length: {length}{ending}{last}{ending}{body}")
+  contents = messages.map(message => "{separator}{message}{ending}").join("")
+  mail = batches_of(contents).flat_map(batch => batch.mail)
+  expect mail.size == messages.size
+  for i, message in messages {
+    plain = unquoted(message)
+    header = plain[..model.header_size(plain)]
+    stored_body = message.split('\n').list()[header.count("\n")..].join("\n")
+    expected = model.without_flag_fields(if is_correct { header + stored_body } else { plain })
+    expect (message, mail[i].bytes.utf8_lossy()) == (message, expected.utf8_lossy())
+
+    letters = names.flag_letters(mail[i].flags)
+    expect (message, letters.has('S')) == (message, header.contains("Status: R"))
+    expect (message, letters.has('F')) == (message, header.contains("X-Status: F"))
+  }
+}
+
+test "a message at the top isn't folder data if its quoting hid its header" {
+  rest = "X-IMAP: 1 2\nSubject: DON'T DELETE THIS MESSAGE\n"
+  expect texts_in(mbox_of([">From a\n{rest}Content-Length: 2\n\nb\n"])) == ["From a\n{rest}\nb\n"]
+}
+
 test "a wrong Content-Length field swallows nothing" {
   length = each(0, 1, 10, 60, 500, 99_999_999_999)
   expect texts_in(mbox_of([
