@@ -61,7 +61,8 @@
   taken off (mboxrd).
 - A line that README.md's rule makes body text doesn't count as a separator for Content-Length either.
   If added text begins with one, the last message has grown, and the mailbox is refused as changed.
-- Where a Content-Length field is trusted, that body's `>From ` lines are left alone.
+- Where a Content-Length field is trusted, that body's `>From ` lines are left alone. Those anywhere in
+  its header still lose a `>`. The header is found as if they had, so `>From ` can begin one.
 - A file's modification time is the date on its separator line, if that has one.
 - New files and folders are private to the user.
 - The mailbox has to be a regular file. It isn't locked, and its conversion stops if it's edited

@@ -223,6 +223,12 @@ test "mail at the top that an older build skipped, but hadn't saved progress pas
   expect texts_in_new() == [top, "To: b\n", "To: c\n"]
 }
 
+test "what an older build had yet to write has its header unquoted" {
+  stop_older_build(mbox_of([">From a\nContent-Length: 8\n\n>From b\n", "To: b\n"]), 0, [2])
+  expect convert("in", "out", pairs) == 1
+  expect texts_in_new() == ["From a\n\n>From b\n", "To: b\n"]
+}
+
 test "the rest of a message in which an older build stopped is written, with every line" {
   stop_older_build(mbox_of(["To: a\n\nFrom - Bob\nBye\n", "To: b\n"]), 1, [])
   expect convert("in", "out", pairs) == 2

@@ -8,7 +8,7 @@ import ./flag_fields
 import ./gmail
 import ./headers
 import ./names
-import ./splitter { Rules, Splitter }
+import ./splitter { Message, Rules, Splitter }
 
 // A message as it's to be stored, without its flag fields.
 pub data Mail { bytes: List<u8>, flags: mbox.Flags, received_at: Moment? = none }
@@ -76,7 +76,7 @@ pub fn Mailbox.mail_taken_for_folder_data(self, end: Size) -> Mail? {
   top = try splitter.next()
   @fail_if_changed()
   if is_folder_data(top, :older) and not is_folder_data(top, :current) {
-    to_mail(top)
+    to_mail(top.unquoted())
   } else {
     none
   }
@@ -126,7 +126,7 @@ pub fn Batches.next(edit self) -> Batch? {
 
     // Further down, the field that marks folder data can only have come from a sender.
     is_at_top = first == 0 and not has_read_any
-    if not (is_at_top and is_folder_data(message, rules)) { mail.push(to_mail(message)) }
+    if not (is_at_top and is_folder_data(message, rules)) { mail.push(to_mail(message.unquoted())) }
     has_read_any = true
     if mail.size >= @limits.messages or @offset() - first >= @limits.bytes { break }
   }
@@ -136,20 +136,20 @@ pub fn Batches.next(edit self) -> Batch? {
 }
 
 // The messages that the splitter has returned during this call.
-spec fn messages_read() -> [mbox.Message] {
+spec fn messages_read() -> [Message] {
   Splitter.next.calls.filter_map(call => call.result else none)
 }
 
-spec fn mail_among(messages: [mbox.Message], is_at_top: Bool, rules: Rules) -> [Mail] {
+spec fn mail_among(messages: [Message], is_at_top: Bool, rules: Rules) -> [Mail] {
   has_folder_data = is_at_top and messages.size > 0 and is_folder_data(messages[0], rules)
-  messages[if has_folder_data { 1 } else { 0 }..].map(message => to_mail(message))
+  messages[if has_folder_data { 1 } else { 0 }..].map(message => to_mail(message.unquoted()))
 }
 
-// extra/mbox accepts any message with an X-IMAP field, even a sender's. This keeps extra/mime's
-// rule for where a header ends, since another could change the counts of a conversion that has
-// begun.
-fn is_folder_data(message: mbox.Message, rules: Rules) -> Bool {
-  header = mime.Headers.parse(message.bytes)
+// extra/mbox accepts any message with an X-IMAP field, even a sender's. This goes by the header
+// that extra/mime finds, before any quoting is undone here. Otherwise it could change the counts of
+// a conversion that has begun.
+fn is_folder_data(message: Message, rules: Rules) -> Bool {
+  header = mime.Headers.parse(message.parsed.bytes)
   has_folders_numbers(header) and (rules is :older or has_folders_subject(header))
 }
 

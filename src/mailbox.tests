@@ -322,10 +322,20 @@ test "whatever lines a header has, a correct Content-Length only changes how its
     expected = model.without_flag_fields(if is_correct { header + stored_body } else { plain })
     expect (message, mail[i].bytes.utf8_lossy()) == (message, expected.utf8_lossy())
 
+    // The indented line spoils a Status field that it continues.
+    is_seen = header.replace("Status: R{ending} ", "").contains("Status: R")
     letters = names.flag_letters(mail[i].flags)
-    expect (message, letters.has('S')) == (message, header.contains("Status: R"))
+    expect (message, letters.has('S')) == (message, is_seen)
     expect (message, letters.has('F')) == (message, header.contains("X-Status: F"))
   }
+}
+
+test "a header's quoting is undone once, wherever a read ends and however long it is" {
+  long = "To: {"x".repeat(each(0, 70_000))}\n"
+  length = each(2, 999_999)
+  contents = mbox_of([">From a\n{long}>>From b\nContent-Length: {length}\n\nb\n"]).repeat(3)
+  expect texts_in("\n".repeat(each(0, 4000, 4040, 4080)) + contents)
+    == List.filled(3, "From a\n{long}>From b\n\nb\n")
 }
 
 test "a message at the top isn't folder data if its quoting hid its header" {

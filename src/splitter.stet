@@ -4,13 +4,24 @@ import io
 import extra/mbox
 import ./gmail
 import ./headers { next_line }
+import ./quoting
 
 // Builds from before the progress had a checksum took extra/mbox's word for where a message ends,
 // and needed no subject for folder data.
 pub type Rules = older | current
 
+// A message as extra/mbox returns it, and how much of its start still has the mailbox's quoting.
+pub data Message { parsed: mbox.Message, quoted_size: Size = 0 }
+
+pub fn Message.unquoted(take self) -> mbox.Message {
+  var message = take @parsed
+  quoting.undo(edit message.bytes, @quoted_size)
+  message
+}
+
 pub type Splitter {
   screen: Screen,
+  stored: Screen,  // for another look at the start of a message, as it is in the mailbox
   parser: mbox.Reader,
   start: Size,
   pub readonly rules: Rules,
@@ -30,10 +41,12 @@ pub fn Splitter.new(file: io.File, start: Size, end: Size, rules: Rules) -> Spli
   // parser hold the rest of the mailbox in memory.
   parser.max_message_bytes = end
   var screen = Screen { input: file.reader(at: start, max_bytes: end - start) }
-  if rules is :older { return Splitter { screen, parser, start, rules } }
+  var top = Screen { input: file.reader(at: start, max_bytes: end - start) }
+  if rules is :older {
+    return Splitter { screen, stored: top, parser, start, rules }
+  }
 
   // The first line has to be looked at before the parser reads anything.
-  var top = Screen { input: file.reader(at: start, max_bytes: end - start) }
   top.skip_blanks()
   screen.first_line = top.input.position()
 
@@ -45,7 +58,7 @@ pub fn Splitter.new(file: io.File, start: Size, end: Size, rules: Rules) -> Spli
   }
 
   parser.trusts_content_length = body_line is none and not top.keeps_senders_length(0)
-  Splitter { screen, parser, start, rules, body_line }
+  Splitter { screen, stored: top, parser, start, rules, body_line }
 }
 
 pub fn Splitter.is_mid_message(self) -> Bool { @body_line is not none }
@@ -53,16 +66,33 @@ pub fn Splitter.is_mid_message(self) -> Bool { @body_line is not none }
 // Where the next message begins in the mailbox.
 pub fn Splitter.offset(self) -> Size { @start + @parser.offset() }
 
-pub fn Splitter.next(edit self) -> mbox.Message? {
+pub fn Splitter.next(edit self) -> Message? {
   // No message is left out.
   claim mbox.Reader.next.calls.size == 1
   claim if succeeds { (result is none) == (mbox.Reader.next returned none) }
 
+  start = @offset()
+  var parsed = try @parse_next()
+  if @body_line.take() is some(line) {
+    parsed.bytes.replace_range(0, 0, line)
+    return Message { parsed }
+  }
+
+  // The parser doesn't say whether it undid the quoting. If it did, this header isn't as it's
+  // stored.
+  if quoting.quoted_header(parsed.bytes) is some(header) and @stored.has_header(start, header) {
+    quoted_size = header.size
+    return Message { parsed, quoted_size }
+  }
+
+  Message { parsed }
+}
+
+fn Splitter.parse_next(edit self) -> mbox.Message? {
   if @rules is :older { return @parser.next(() => @screen.input.next()) }
 
   var message = try @parser.next(() => @screen.next())
   @screen.unmask(edit message.bytes)
-  if @body_line.take() is some(line) { message.bytes.replace_range(0, 0, line) }
 
   // The parser has read the next separator, to find where this message ends.
   while @screen.untrusted.first() is some(at) and at < @offset() {
@@ -145,6 +175,15 @@ fn Screen.keeps_senders_length(edit self, at: Size) -> Bool {
   end = @from_line_end(at) else return false
   word = @input.buffered()[at..end].words().get(1) else return true
   word == "-".bytes or gmail.is_id(word)
+}
+
+// Whether these bytes come after the separator of the message at this offset.
+fn Screen.has_header(edit self, offset: Size, header: [u8]) -> Bool {
+  _ = @input.seek(offset)
+  @skip_blanks()
+  start = @line_end(0)
+  _ = @input.fill(start + header.size)
+  @input.buffered()[start..].starts_with(header)
 }
 
 // The parser skips these before its first separator.
