@@ -292,6 +292,41 @@ test "a file is dated by its separator line, or else when it's written" {
   expect undated.stat.modified.moment() >= Clock.now() - 1m
 }
 
+// Returns each file's time in UTC, or "now" if it has the time of the run.
+fn times_in_new() -> List<Text> {
+  io.list("out/new").map(file => {
+    time = file.stat.modified.moment()
+    is_now = Clock.now() - 1m <= time <= Clock.now()
+    if is_now { "now" } else { "{time}".trim_suffix(".000Z").replace("T", " ") }
+  })
+}
+
+test "a file is dated by a separator that has a zone's name, no seconds or another form" {
+  cases: List<(Text, Text)> = [
+    ("ann@example.org Thu Jan  2 03:04:05 GMT 2020", "2020-01-02 03:04:05"),
+    ("ann@example.org Thu Jan  2 03:04:06 PST 2020", "2020-01-02 11:04:06"),
+    ("ann@example.org Wed Jul  1 22:00:00 2020 EDT", "2020-07-02 02:00:00"),
+    ("ann@example.org Thu Jan  2 03:04 2020", "2020-01-02 03:04:00"),
+    ("ann@example.org Thu Jan  2 03:04:07 +0100 2020 remote from foo", "2020-01-02 02:04:07"),
+    ("ann@example.org Wed Jul  1 12:00:00 MET DST 2020", "2020-07-01 12:00:00"),
+    ("- Mon, 04 Mar 2019 10:00:00 GMT", "2019-03-04 10:00:00"),
+    ("ann@example.org Mon, 04 Mar 2019 10:00:00 +0100", "2019-03-04 09:00:00"),
+    ("ann@example.org Sun Feb 30 03:04:05 GMT 2020", "now"),
+  ]
+
+  io.save("in", cases.map(((line, time)) => "From {line}\nSubject: {time}\n\nb\n\n").join(""))
+  expect convert("in", "out", pairs) == 9
+  expect times_in_new() == cases.map(((_, time)) => time)
+}
+
+test "those forms of date make no body line a separator" {
+  text = "Subject: quoted\n\nThe log has:\n\nFrom bob@example.org Fri Jan  3 03:04:05 GMT 2020\n"
+    + "and then\n\nFrom bob@example.org Fri Jan  3 03:04 2020\nand no more.\n"
+  io.save("in", mbox_of([text]))
+  expect convert("in", "out", pairs) == 1
+  expect texts_in_new() == [text] and times_in_new() == ["2020-01-02 03:04:05"]
+}
+
 test "only this conversion's leftovers are removed from tmp, and they're never trusted" {
   io.save("in", contents)
   FileControl.rename_new_in.answer_next(:failed(:full))
