@@ -1,5 +1,6 @@
 import io
 import system { FakeDisk }
+import time
 import xxh
 import extra/mbox
 import ./model
@@ -421,6 +422,75 @@ test "Gmail's separator is known by its first word, however the rest is written"
 
   line = "From {each("", " ")}{word}{gap}{date}{each("\n", "\r\n")}"
   expect letters_of("{line}X-Gmail-Labels: Unread,Starred\n") == [letters]
+}
+
+// How a separator could give a zone, and how many minutes that's ahead of UTC.
+const zones: List<(Text, Int)> = [
+  ("", 0),
+  ("GMT", 0),
+  ("UTC", 0),
+  ("CET", 0),
+  ("MET DST", 0),
+  ("Eastern", 0),
+  ("EST", -300),
+  ("EDT", -240),
+  ("CST", -360),
+  ("CDT", -300),
+  ("MST", -420),
+  ("MDT", -360),
+  ("PST", -480),
+  ("PDT", -420),
+  ("pdt", -420),
+  ("+0000", 0),
+  ("+0545", 345),
+  ("-0330", -210),
+  ("+13:00", 780),
+  ("-08", -480),
+]
+
+// Returns every way to write this moment on a separator, each with the moment that it then means.
+fn dates_for(moment: Moment) -> List<(Text, Moment)> {
+  var dates = List<(Text, Moment)>()
+  for (zone, minutes) in zones {
+    local = time.format_http(moment + Duration.from_seconds(60 * minutes))
+    [weekday, day, month, year, full_clock, _] =
+      local.words().list() else panic("that's HTTP's form")
+    start = "{weekday.trim_suffix(",")} {month} {day.trim_prefix("0").pad_start(2)}"
+    seconds = Duration.from_seconds(time.time_of_day(moment).second)
+    for (clock, meant) in [(full_clock, moment), (full_clock[..5], moment - seconds)] {
+      for date in [
+        "{start} {clock} {zone} {year}",
+        "{start} {clock} {year} {zone}",
+        "{weekday} {day} {month} {year} {clock} {zone}",
+        "{day}-{month}-{year} {clock} {zone}",
+      ] {
+        for rest in ["", " remote from EST"] { dates.push((date + rest, meant)) }
+      }
+    }
+  }
+
+  dates
+}
+
+// From 1906 to 2096.
+type Seconds = Int where -2_000_000_000 <= it <= 4_000_000_000
+
+test "however a separator's date is written, it's read back, even on resuming" (
+  seconds: Seconds,
+  is_crlf: Bool,
+) {
+  ending = if is_crlf { "\r\n" } else { "\n" }
+  senders = ["ann@example.org", "-", "1@xxx", "\"May 1\"@example.org"]
+  dates = dates_for(Moment.from_seconds(seconds))
+  var contents = " \n", half: Size = 0
+  for i, (date, _) in dates {
+    if i == dates.size / 2 { half = contents.size }
+    contents.add("From {senders[(i + seconds).floor_mod(4)]} {date}{ending}To: b{ending}")
+  }
+
+  mail = batches_of(contents).flat_map(batch => batch.mail)
+  for i, (date, meant) in dates { expect (date, mail[i].received_at) == (date, some(meant)) }
+  expect batches_of(contents, half).flat_map(batch => batch.mail) == mail[dates.size / 2..]
 }
 
 // Lines that the header of a message from Gmail could have.
