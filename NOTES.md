@@ -63,7 +63,9 @@
   If added text begins with one, the last message has grown, and the mailbox is refused as changed.
 - Where a Content-Length field is trusted, that body's `>From ` lines are left alone. Those anywhere in
   its header still lose a `>`. The header is found as if they had, so `>From ` can begin one.
-- A file's modification time is the date on its separator line, if that has one.
+- A file's modification time is the date on its separator line, if that has one in a form that README.md
+  gives. The weekday is ignored, and names can be in either case. If a date has two zones, the first
+  counts. An offset such as +2400 makes it impossible.
 - New files and folders are private to the user.
 - The mailbox has to be a regular file. It isn't locked, and its conversion stops if it's edited
   meanwhile. If it's replaced or removed, the file that was opened is converted to its end, and then the

@@ -223,10 +223,12 @@ test "mail at the top that an older build skipped, but hadn't saved progress pas
   expect texts_in_new() == [top, "To: b\n", "To: c\n"]
 }
 
-test "what an older build had yet to write has its header unquoted" {
-  stop_older_build(mbox_of([">From a\nContent-Length: 8\n\n>From b\n", "To: b\n"]), 0, [2])
+test "what an older build had yet to write has its header unquoted, and its date" {
+  first = "From a Thu Jan  2 03:04 EST 2020\n>From a\nContent-Length: 8\n\n>From b\n\n"
+  stop_older_build(first + mbox_of(["To: b\n"]), 0, [2])
   expect convert("in", "out", pairs) == 1
   expect texts_in_new() == ["From a\n\n>From b\n", "To: b\n"]
+  expect times_in_new()[0] == "2020-01-02 08:04:00"
 }
 
 test "the rest of a message in which an older build stopped is written, with every line" {

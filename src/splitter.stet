@@ -2,6 +2,7 @@
 // so each line is looked at here first.
 import io
 import extra/mbox
+import ./dates
 import ./gmail
 import ./headers { next_line }
 import ./quoting
@@ -10,7 +11,7 @@ import ./quoting
 // and needed no subject for folder data.
 pub type Rules = older | current
 
-// A message as extra/mbox returns it, and how much of its start still has the mailbox's quoting.
+// A message, and how much of its start still has the mailbox's quoting.
 pub data Message { parsed: mbox.Message, quoted_size: Size = 0 }
 
 pub fn Message.unquoted(take self) -> mbox.Message {
@@ -76,6 +77,10 @@ pub fn Splitter.next(edit self) -> Message? {
   if @body_line.take() is some(line) {
     parsed.bytes.replace_range(0, 0, line)
     return Message { parsed }
+  }
+
+  if parsed.received_at is none {
+    parsed.received_at = dates.on_separator(@stored.separator_at(start).utf8_lossy())
   }
 
   // The parser doesn't say whether it undid the quoting. If it did, this header isn't as it's
@@ -150,7 +155,7 @@ fn Screen.unmask(edit self, edit message: List<u8>) {
 }
 
 // Whether the parser would take the line at this position in the input's buffer for a separator,
-// though it has no date, and no header field comes next.
+// though it finds no date there, and no header field comes next.
 fn Screen.is_doubtful(edit self, at: Size) -> Bool {
   end = @from_line_end(at) else return false
   next_end = @line_end(end)
@@ -177,11 +182,17 @@ fn Screen.keeps_senders_length(edit self, at: Size) -> Bool {
   word == "-".bytes or gmail.is_id(word)
 }
 
-// Whether these bytes come after the separator of the message at this offset.
-fn Screen.has_header(edit self, offset: Size, header: [u8]) -> Bool {
+// Moves to the separator of the message at this offset, and returns that line.
+fn Screen.separator_at(edit self, offset: Size) -> List<u8> {
   _ = @input.seek(offset)
   @skip_blanks()
-  start = @line_end(0)
+  end = @line_end(0)
+  copy @input.buffered()[..end]
+}
+
+// Whether these bytes come after the separator of the message at this offset.
+fn Screen.has_header(edit self, offset: Size, header: [u8]) -> Bool {
+  start = @separator_at(offset).size
   _ = @input.fill(start + header.size)
   @input.buffered()[start..].starts_with(header)
 }
