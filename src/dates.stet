@@ -36,7 +36,7 @@ fn date_around(before: [Str], after: [Str]) -> (time.Date, [Str])? {
   }
 
   // 04-Mar-2019 10:00:00 GMT
-  if (try before.last()).split('-').list() is [day, month, year] {
+  if (try before.last()).cut('-') is (day, some(rest)) and rest.cut('-') is (month, some(year)) {
     return (try date_of(year, month, day), after.first_items(1))
   }
 

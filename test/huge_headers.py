@@ -22,6 +22,8 @@ SHAPES = [
     (b"To: b", b"\nstray %d"),
     (b"To: b;", b"\na=%d;"),
     (b"Status:", b" O%d\n"),
+    (b"To: b", b"\nX-Status: D\r%d"),
+    (b">From a\nContent-Length: 2", b"\n>From %d"),
 ]
 
 # The same for mail from Gmail, none of which has been read.
@@ -36,6 +38,9 @@ GMAIL_SHAPES = [
 
 CASES = [(SEPARATOR + start, repeated) for start, repeated in SHAPES]
 CASES += [(GMAIL_SEPARATOR + start, repeated) for start, repeated in GMAIL_SHAPES]
+
+# A separator in which a date is looked for at every word.
+CASES += [(b"From -", b" Jan 1 1:1 x%d")]
 
 for index, (start, repeated) in enumerate(CASES):
     header = start + b"".join(repeated % number for number in range(REPEATS)).rstrip()
