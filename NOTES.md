@@ -4,14 +4,14 @@
 - Should a line like `--boundary` always begin the body? README.md's one rule has no exception for it. So
   if no blank line comes before a MIME message's first part, that part's header counts as the
   message's, and loses any Content-Length or Status field.
-- Should a message whose Gmail labels count lose the P that a stale field gives it? Its labels alone
-  are to decide its flags, but rule 8 has to hold, and no label means forwarded. Today it keeps P, and
-  so goes in cur even if it's unread.
+- Should an X-Gmail-Labels field that has text after a CR still count? It isn't a flag field, and rule 14
+  has no exception, so today it does.
 
 ## Rules that must always hold
 1. Every message except folder data ends up in exactly one file, however often the conversion is
    interrupted.
-2. A message's bytes are unchanged, apart from the removed flag fields.
+2. A message loses nothing but the flag fields in its header, and the mailbox's quoting. Its other
+   bytes are unchanged.
 3. A file's info suffix lists its message's flags in ascending order, with none repeated.
 4. My mail program never sees half a message: each file is written to tmp and synced before it's
    moved into place.
@@ -31,6 +31,8 @@
     Gmail's separator, and X-Gmail-Labels in its header.
 15. Every other message gets its flags and folder from its flag fields alone.
 16. Exit code 0 means that every mailbox was still as the run had read it, within README.md's limits.
+17. The rules for headers, quoting and a file's time never move where a mailbox splits into messages,
+    or change what's folder data.
 
 ## Other rules
 - The flag fields, which are removed, are Status, X-Status, X-Keywords, X-UID, X-IMAPbase,
@@ -97,6 +99,7 @@ With `--tree`:
   that's spelled otherwise, as one that ignores case may. MAILDIR and FOLDER may be links.
 - A subfolder is only made for a mailbox, and not for the directories above one.
 - What a mailbox wrote before it failed stays, and isn't in the sum unless its line had been printed.
-- A mailbox has changed if a link has taken the place of it or of its directory, even one that leads to it.
+- A mailbox has changed if a link has replaced it, or a directory above it in FOLDER, even if that link
+  leads to the same file.
 - A control character in a name, other than a tab, is printed as an escape, such as `\x0a`.
 - Each place is locked only while its own mailbox is converted.
