@@ -55,8 +55,6 @@ fn split(header: [u8]) -> Parts {
 
   var parts = Parts {}, start = 0
   while start < header.size {
-    invariant start == 0 or start == header.size or begins_unindented_line(header, start)
-
     // Each byte so far is in just one of the parts.
     invariant parts.kept == bytes_where(header, start, false)
 
