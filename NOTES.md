@@ -1,47 +1,35 @@
 # Notes
 
-## Open questions
-- Should a line like `--boundary` always begin the body? README.md's one rule has no exception for it. So
-  if no blank line comes before a MIME message's first part, that part's header counts as the
-  message's, and loses any Content-Length or Status field.
-- Should an X-Gmail-Labels field that has text after a CR still count? It isn't a flag field, and rule 14
-  has no exception, so today it does.
-
 ## Rules that must always hold
-1. Every message except folder data ends up in exactly one file, however often the conversion is
-   interrupted.
+1. Every message except folder data ends up in exactly one file, in its own mailbox's place, however
+   often a run is interrupted. Exit code 0 means that all are there, and that every mailbox was still as
+   the run had read it, within README.md's limits.
 2. A message loses nothing but the flag fields in its header, and the mailbox's quoting. Its other
    bytes are unchanged.
 3. A file's info suffix lists its message's flags in ascending order, with none repeated.
-4. My mail program never sees half a message: each file is written to tmp and synced before it's
-   moved into place.
-5. The saved progress never points past a message whose file isn't in place.
-6. No two files get the same name, and mail that's already in the maildir is never replaced.
-7. My mailbox is never changed.
+4. A mail program never sees half a file: each is written to tmp and synced before it's moved into place.
+5. The saved progress never points past a message whose file isn't in place, and one damaged byte in it
+   never makes a run skip or repeat mail.
+6. No two files get the same name, no two mailboxes of a tree share a place, and mail that's already in
+   the maildir is never replaced.
+7. Neither a mailbox nor anything under FOLDER is ever changed, and nothing is written outside MAILDIR,
+   whatever the names.
 8. A message has P exactly when its header has the bit 1000 (hexadecimal) in X-Mozilla-Status, or the
    keyword `$Forwarded`.
 9. A Status or X-Status value with any character outside its list never changes a file's name or
    folder.
-10. One damaged byte in the progress never makes a run skip or repeat mail.
-11. With `--tree`, every message of every mailbox, except folder data, ends up in exactly one file, in
-    its own mailbox's place, however often the run is interrupted. Exit code 0 means that all are there.
-12. Two mailboxes of a tree never share a place.
-13. Nothing under FOLDER is changed, and nothing is written outside MAILDIR, whatever the names.
-14. A message whose Gmail labels count has S exactly when none of them is `Unread`. They count if it has
-    Gmail's separator, and X-Gmail-Labels in its header.
-15. Every other message gets its flags and folder from its flag fields alone.
-16. Exit code 0 means that every mailbox was still as the run had read it, within README.md's limits.
-17. The rules for headers, quoting and a file's time never move where a mailbox splits into messages,
-    or change what's folder data.
+10. A message that has Gmail's separator, and X-Gmail-Labels in its header, has S exactly when none of
+    its labels is `Unread`. Any other gets its flags and folder from its flag fields alone.
 
 ## Other rules
 - The flag fields, which are removed, are Status, X-Status, X-Keywords, X-UID, X-IMAPbase,
   Content-Length, X-Mozilla-Status, X-Mozilla-Status2 and X-Mozilla-Keys.
 - A field is one line and the indented lines after it. A line that's neither a field nor indented is
   never removed, and gives no flags. README.md says when it begins the body. A `From ` line at the very
-  top never does, and a line of nothing but CRs counts as blank.
+  top never does, a `--boundary` line gets no exception, and a line of nothing but CRs counts as blank.
 - A field that holds a CR with anything but CR or LF next isn't a flag field, whatever its name. It
-  stays whole, and has no flags or keywords, so it gives no P either.
+  stays whole, and has no flags or keywords, so it gives no P either. An X-Gmail-Labels field with such a
+  CR still counts.
 - X-Mozilla-Status is read in the same way for all of its flags: in either case, folded or not, and
   with either line ending. A value that isn't a hexadecimal number up to ffff gives none. If the
   field is repeated, the flags of each count.
