@@ -392,6 +392,34 @@ test "a separator needs only a date or a header after it" with scenarios {
   })
 }
 
+test "separators, headers and labels each have their own rule for a field, in a longer copy too"
+    with scenarios {
+  parts =
+    "Subject: parts\nContent-Type: multipart/mixed; boundary=b\n--b\nContent-Type: text/plain\n"
+  labels = "X-Gmail-Labels: Starred,a\rb\nSubject: labels\n\nb\n\nFrom -\nTo : a\n"
+  foreign = "Caf\u{e9}: open\nStatus: RO\n\nb\n"
+  contents = mbox_of(["{parts}Content-Length: 3\n\nhi\n--b--\n"])
+    + from_gmail(1, labels)
+    + "From -\n{foreign}\n"
+  files: List<Stored> = [
+    Stored { folder: "new", letters: "", text: "{parts}\nhi\n--b--\n" },
+    Stored { folder: "cur", letters: "FS", text: labels },
+    Stored { folder: "new", letters: "", text: foreign },
+  ]
+
+  with_mailbox(contents, () => {
+    expect run_command("in out") == CommandResult { stdout: "3 messages written\n" }
+    expect stored() == files
+
+    added = "Subject: added\n\nb\n"
+    write_file("copy", contents + mbox_of([added]))
+    expect run_command("copy out") == CommandResult { stdout: "1 message written\n" }
+    expect stored().size == 4
+    expect stored().filter(file => file != Stored { folder: "new", letters: "", text: added })
+      == files
+  })
+}
+
 test "mistakes are reported" with scenarios {
   with_mailbox(sample, () => {
     write_file("letter", "Dear Ann\n")
@@ -400,6 +428,17 @@ test "mistakes are reported" with scenarios {
       .starts_with("mbox2maildir: letter: the file isn't an mbox")
     expect run_command("in in") == failure("in: it isn't a folder")
     expect run_command("in").exit_code == 2
+  })
+}
+
+test "a missing MAILDIR, or text above the first separator, is named and makes no maildir"
+    with scenarios {
+  (arguments, exit_code, named) = each(("in", 2, "MAILDIR"), ("letter out", 1, "letter"))
+  with_mailbox(sample, () => {
+    write_file("letter", "Dear Ann,\n\n{separator}Subject: a\n\nb\n")
+    result = run_command(arguments)
+    expect (result.exit_code, result.stdout) == (exit_code, "") and result.stderr.contains(named)
+    expect not main_host().edit_disk(disk => disk.is_folder("out"))
   })
 }
 
@@ -464,6 +503,17 @@ test "a mailbox that has been rewritten, cut or continued in mid-message is refu
   })
 }
 
+test "a mailbox that's cut off gives half a message, and the whole one is then refused"
+    with scenarios {
+  half = "Subject: cut\n\nHel"
+  with_mailbox(separator + half, () => {
+    expect run_command("in out") == CommandResult { stdout: "1 message written\n" }
+    write_file("whole", mbox_of(["{half}lo.\n", "Subject: next\n\nb\n"]))
+    expect run_command("whole out") == failure("whole: {changed_advice}")
+    expect stored() == [Stored { folder: "new", letters: "", text: half }]
+  })
+}
+
 test "a mailbox that's replaced during a run is reported, and what was written stays"
     with scenarios {
   with_mailbox(sample, () => {
@@ -492,7 +542,12 @@ test "a file that wasn't a mailbox leaves no trace, and can be mended" with scen
 
 test "damaged progress stops the conversion, which could otherwise repeat mail" with scenarios {
   with_mailbox(sample, () => {
-    damaged = each("", `{"conversions":[{}]}`, `{"conversionz":[]}`)
+    damaged = each(
+      "",
+      `{"conversions":[{}]}`,
+      `{"conversionz":[]}`,
+      `{"crc32":"00000000","progress":{"conversions":[]}}`,
+    )
     write_file("out/mbox2maildir.json", damaged)
     result = run_command("in out")
     expect result.exit_code == 1 and result.stderr.contains("the progress is damaged")

@@ -305,6 +305,27 @@ test "folders that only look as if they overlap are converted, and either may be
   })
 }
 
+test "blank lines are an empty mailbox, and one with a byte-order mark is skipped" with scenarios {
+  files: List<(Str, Text)> = [
+    ("Mail/Blank", "\n\n"),
+    ("Mail/Inbox", mbox_of(["Subject: one\n\nb\n"])),
+    ("Mail/Marked", "\u{feff}" + mbox_of(["Subject: two\n\nb\n"])),
+  ]
+
+  with_files(files, () => {
+    expect run_command(command) == CommandResult {
+      stdout: lines([
+        "Blank -> .Blank: 0 messages written",
+        "Inbox -> .: 1 message written",
+        "1 message written",
+      ]),
+      stderr: "mbox2maildir: Mail/Marked: skipped, since it isn't a mailbox\n",
+    }
+
+    expect stored() == ["new [] one"] and is_subfolder(".Blank")
+  })
+}
+
 test "a FOLDER that isn't a directory or has no mailbox is refused" with scenarios {
   files = [("file", mail("one")), ("Mail/.a", ""), ("Mail/b.msf", ""), ("Mail/sub/c", "Junk\n")]
   with_files(files, () => {
@@ -371,6 +392,15 @@ test "a mailbox whose path isn't UTF-8 fails alone" with scenarios {
   with_two_mailboxes(() => {
     write_file("Mail/{bad}{rest}", mail("m"))
     expect_failure("Mail/m\\x\{fc}{rest}: its name isn't UTF-8")
+  })
+}
+
+test "a failure begins with its mailbox's name, even where the system spells that otherwise"
+    with scenarios {
+  with_two_mailboxes(() => {
+    write_file("Mail/m\tn", mail("m"))
+    chmod("Mail/m\tn", 0)
+    expect_failure("Mail/m\tn: Mail/m\\u\{9}n: access is denied")
   })
 }
 
