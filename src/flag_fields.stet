@@ -1,6 +1,6 @@
 // Takes the flag fields out of a message, and nothing else. extra/mbox would also take any line
 // after one that isn't a proper field, and would read flags from its text.
-import ./headers
+import ./headers { begins_unindented_line, is_one_field }
 
 const flag_names: List<Text> = [
   "Status",
@@ -14,16 +14,13 @@ const flag_names: List<Text> = [
   "X-Mozilla-Keys",
 ]
 
-const byte_order_mark = "\u{feff}"
-const indent = ascii_set(" \t")
-
 // Removes the flag fields from a message's header, and returns them.
 pub fn take_from(edit message: List<u8>) -> List<u8> {
   claim message == without(old message, headers.size(old message))
   claim result == within(old message, headers.size(old message))
 
   end = headers.size(message)
-  start = if message[..end].starts_with(byte_order_mark) { byte_order_mark.size } else { 0 }
+  start = headers.first_field_start(message[..end])
   Parts { kept, flag_fields } = split(message[start..end])
   message.replace_range(start, end, kept)
   flag_fields
@@ -44,7 +41,7 @@ pub spec fn within(message: [u8], end: Int) -> [u8] {
 
 spec fn header_of(message: [u8], end: Int) -> [u8] {
   if not 0 <= end <= message.size { return [] }
-  if message[..end].starts_with(byte_order_mark) { message[3..end] } else { message[..end] }
+  if message[..end].starts_with("\u{feff}") { message[3..end] } else { message[..end] }
 }
 
 data Parts { kept: List<u8> = [], flag_fields: List<u8> = [] }
@@ -61,7 +58,7 @@ fn split(header: [u8]) -> Parts {
     // The other part has the rest.
     invariant parts.flag_fields == bytes_where(header, start, true)
 
-    end = field_end(header, start)
+    end = headers.field_end(header, start)
     proof field_goes_whole(header, start, end)
     if is_flag_field(header, start, end) {
       parts.flag_fields.extend(header[start..end])
@@ -73,17 +70,6 @@ fn split(header: [u8]) -> Parts {
   }
 
   parts
-}
-
-// Returns the end of the line at `start`, and of the indented lines after it.
-fn field_end(header: [u8], start: Size) -> Size {
-  require start < header.size
-  claim start < result and is_one_field(header, start, result)
-  claim result == header.size or begins_unindented_line(header, result)
-
-  var end = start + 1
-  while end < header.size and (header[end - 1] != '\n' or indent.has(header[end])) { end += 1 }
-  end
 }
 
 // Old Mac programs ended a line with CR alone, so what follows one may be the rest of the message.
@@ -104,10 +90,7 @@ fn is_flag_field(header: [u8], start: Size, end: Size) -> Bool {
 fn begins_flag_field(rest: [u8]) -> Bool {
   claim result == has_flag_name(rest)
 
-  flag_names.any(name => {
-    rest.first_items(name.size).equals_no_case_ascii(name)
-      and rest.get(rest.skip(name.size, indent)) == ':'
-  })
+  flag_names.any(name => headers.after_name(rest, name) is not none)
 }
 
 // Whether these bytes begin with a flag field's name, any blanks, and a colon.
@@ -119,14 +102,6 @@ spec fn has_flag_name(rest: [u8]) -> Bool {
         rest[colon] == ':' and every i in name.size..colon { rest[i] is ' ' | '\t' }
       }
   }
-}
-
-spec fn begins_unindented_line(header: [u8], at: Int) -> Bool {
-  0 <= at < header.size and (at == 0 or header[at - 1] == '\n') and header[at] is not ' ' | '\t'
-}
-
-spec fn is_one_field(header: [u8], start: Int, end: Int) -> Bool {
-  end <= header.size and every i in start + 1..end { not begins_unindented_line(header, i) }
 }
 
 // Whether the field that begins at `start` has a CR with anything but CR or LF next.

@@ -1,7 +1,7 @@
 // Reads a message's flags from the labels that Gmail's Takeout gives it.
 import extra/mbox
 import extra/mime
-import ./headers
+import ./headers { blanks }
 
 // The labels that mean something. An export in another language has other names for them.
 table Label | text: Str {
@@ -13,8 +13,6 @@ table Label | text: Str {
 }
 
 const field_name = "X-Gmail-Labels"
-const byte_order_mark = "\u{feff}"
-const blanks = ascii_set(" \t")
 
 // Whether a separator that has this as its first word is Gmail's.
 pub fn is_id(word: [u8]) -> Bool {
@@ -25,24 +23,25 @@ pub fn is_id(word: [u8]) -> Bool {
 // that program has had the message since, or a sender wrote the field.
 pub fn labels_field(message: mbox.Message) -> List<u8>? {
   if not is_id(try message.sender.bytes.words().first()) { return none }
-  first_field_in(message.bytes[..headers.size(message.bytes)])
+  unfolded(try first_value_in(message.bytes[..headers.size(message.bytes)]))
 }
 
-// extra/mime would add any line after the field that isn't a proper field itself.
-fn first_field_in(header: [u8]) -> List<u8>? {
-  var value: List<u8>? = none
-  for stored in (header.strip_prefix(byte_order_mark) else header).split('\n') {
-    line = stored.strip_suffix("\r") else stored
-    if edit value is some(begun) {
-      if line.first() is not some(' ' | '\t') { break }
-      begun.extend(line)
-    } else if line.starts_with_no_case_ascii(field_name) {
-      colon = line.skip(field_name.size, blanks)
-      if line.get(colon) == ':' { value = copy line[colon + 1..] }
-    }
+// Unlike a flag field, this one counts even if it has text after a CR, since it's never removed.
+fn first_value_in(header: [u8]) -> [u8]? {
+  var start = headers.first_field_start(header)
+  while start < header.size {
+    end = headers.field_end(header, start)
+    if headers.after_name(header[start..end], field_name) is some(value) { return value }
+    start = end
   }
 
-  value
+  none
+}
+
+fn unfolded(value: [u8]) -> List<u8> {
+  var joined = List<u8>()
+  for line in value.split('\n') { joined.extend(line.strip_suffix("\r") else line) }
+  joined
 }
 
 // Returns the flags for the unfolded value of an X-Gmail-Labels field.

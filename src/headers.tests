@@ -19,6 +19,18 @@ test header_of {
   "\u{feff}A: b\n\n"                   => "\u{feff}A: b\n"
 }
 
+test "a header and the line after a separator differ on what begins a field" {
+  (line, is_in_header, is_after_separator) = each(
+    ("To: a", true, true),
+    ("To : a", true, false),
+    ("Caf\u{e9}: open", false, true),
+    ("Dear Ann: hello", false, false),
+  )
+
+  expect begins_field(line) == is_in_header
+  expect begins_field_after_separator(line) == is_after_separator
+}
+
 test "whichever byte is at whichever place in a line, the header ends where a model says" {
   (above, below) = each(("", "\n\n"), ("A: b\n", "\n\n"), ("A: b\nstray\nC: d\n", "\nE: f\n"))
   (left, right) = each(("", ""), ("", "a: b"), ("a", "a: b"), ("a", ": b"), ("a", " b"), ("\r", ""))

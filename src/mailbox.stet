@@ -228,11 +228,11 @@ fn is_senders_status(field: mime.Field) -> Bool {
   }
 }
 
-const blanks = ascii_set(" \t\r\n")
+const blanks_and_line_endings = ascii_set(" \t\r\n")
 
 // This accepts just the values that extra/mbox reads the field's other bits from.
 fn has_forwarded_bit(field: mime.Field) -> Bool {
   field.name.equals_no_case_ascii("X-Mozilla-Status")
-    and field.value.trim_chars(blanks).parse_digits_max(16, 0xffff) is some(status)
+    and field.value.trim_chars(blanks_and_line_endings).parse_digits_max(16, 0xffff) is some(status)
     and (status & 0x1000) != 0
 }

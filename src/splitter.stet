@@ -159,14 +159,8 @@ fn Screen.unmask(edit self, edit message: List<u8>) {
 fn Screen.is_doubtful(edit self, at: Size) -> Bool {
   end = @from_line_end(at) else return false
   next_end = @line_end(end)
-  not begins_field(@input.buffered()[end..next_end])
+  not headers.begins_field_after_separator(@input.buffered()[end..next_end])
     and is_undated_separator(@input.buffered()[at..end])
-}
-
-const name_ends = ascii_set(": \t")
-
-fn begins_field(line: [u8]) -> Bool {
-  line.find_in(name_ends) is some(end) and end > 0 and line[end] == ':'
 }
 
 fn is_undated_separator(line: [u8]) -> Bool {
