@@ -8,7 +8,8 @@ import ./flag_fields
 import ./gmail
 import ./headers
 import ./names
-import ./splitter { Message, Rules, Splitter }
+import ./quoting { MaybeQuoted }
+import ./splitter { Rules, Splitter }
 
 // A message as it's to be stored, without its flag fields.
 pub data Mail { bytes: List<u8>, flags: mbox.Flags, received_at: Moment? = none }
@@ -66,7 +67,7 @@ pub fn Mailbox.has_message_at(self, start: Size) -> Bool {
   claim if succeeds and not result { start == @size() or Splitter.next returned none }
 
   var rest = @batches(start, @size(), BatchLimits {})
-  if rest.splitter.is_mid_message() { fail mbox.FormatError {} }
+  if rest.splitter.is_mid_message { fail mbox.FormatError {} }
   start < @size() and rest.splitter.next() is not none
 }
 
@@ -136,11 +137,11 @@ pub fn Batches.next(edit self) -> Batch? {
 }
 
 // The messages that the splitter has returned during this call.
-spec fn messages_read() -> [Message] {
+spec fn messages_read() -> [MaybeQuoted] {
   Splitter.next.calls.filter_map(call => call.result else none)
 }
 
-spec fn mail_among(messages: [Message], is_at_top: Bool, rules: Rules) -> [Mail] {
+spec fn mail_among(messages: [MaybeQuoted], is_at_top: Bool, rules: Rules) -> [Mail] {
   has_folder_data = is_at_top and messages.size > 0 and is_folder_data(messages[0], rules)
   messages[if has_folder_data { 1 } else { 0 }..].map(message => to_mail(message.unquoted()))
 }
@@ -148,8 +149,8 @@ spec fn mail_among(messages: [Message], is_at_top: Bool, rules: Rules) -> [Mail]
 // extra/mbox accepts any message with an X-IMAP field, even a sender's. This goes by the header
 // that extra/mime finds, before any quoting is undone here. Otherwise it could change the counts of
 // a conversion that has begun.
-fn is_folder_data(message: Message, rules: Rules) -> Bool {
-  header = mime.Headers.parse(message.parsed.bytes)
+fn is_folder_data(message: MaybeQuoted, rules: Rules) -> Bool {
+  header = mime.Headers.parse(message.as_parsed.bytes)
   has_folders_numbers(header) and (rules is :older or has_folders_subject(header))
 }
 

@@ -1,24 +1,45 @@
 // Takes the mailbox's quoting off a header. Where extra/mbox trusts a Content-Length field, it
 // leaves the whole message as it's stored, though only the body was stored without quoting.
+import io
+import extra/mbox
 import ./headers { next_line }
 
-// Returns the header of a message that may still be quoted, if it has a line that looks quoted.
-pub fn quoted_header(message: [u8]) -> [u8]? {
-  start = if message.starts_with(">From ") { 1 } else { 0 }
-  header = message[..start + headers.size(message[start..])]
-  if header.split('\n').any(line => is_quoted(line)) { header } else { none }
+// A message whose header may still be quoted. It stays so until it's known not to be folder data,
+// which is all that `as_parsed` is for.
+pub type MaybeQuoted { pub readonly as_parsed: mbox.Message, quoted_size: Size = 0 }
+
+// For a message in which the parser is known to have left no quoting.
+pub fn MaybeQuoted.plain(take as_parsed: mbox.Message) -> MaybeQuoted { MaybeQuoted { as_parsed } }
+
+// The parser doesn't say whether it undid the quoting. So if the header looks quoted, this asks
+// whether it's still just as it is in the mailbox.
+pub fn MaybeQuoted.of(
+  take as_parsed: mbox.Message,
+  is_as_stored: fn([u8]) -> Bool fails io.Error,
+) -> MaybeQuoted {
+  header = header_of(as_parsed.bytes)
+  looks_quoted = header.split('\n').any(line => is_quoted(line))
+  quoted_size = if looks_quoted and is_as_stored(header) { header.size } else { 0 }
+  MaybeQuoted { as_parsed, quoted_size }
 }
 
-// Takes one > from each quoted line in the first `end` bytes.
-pub fn undo(edit message: List<u8>, end: Size) {
-  var unquoted = List<u8>(), at: Size = 0
-  while at < end {
-    line = message[at..next_line(message[..end], at)]
-    unquoted.extend(if is_quoted(line) { line[1..] } else { line })
+// Takes one > from each line that still has the mailbox's quoting.
+pub fn MaybeQuoted.unquoted(take self) -> mbox.Message {
+  var message = take @as_parsed, header = List<u8>(), at: Size = 0
+  while at < @quoted_size {
+    line = message.bytes[at..next_line(message.bytes[..@quoted_size], at)]
+    header.extend(if is_quoted(line) { line[1..] } else { line })
     at += line.size
   }
 
-  message.replace_range(0, end, unquoted)
+  message.bytes.replace_range(0, @quoted_size, header)
+  message
+}
+
+// The header is found as if it weren't quoted, so `>From ` can begin one.
+fn header_of(message: [u8]) -> [u8] {
+  start = if message.starts_with(">From ") { 1 } else { 0 }
+  message[..start + headers.size(message[start..])]
 }
 
 fn is_quoted(line: [u8]) -> Bool {

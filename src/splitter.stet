@@ -3,22 +3,13 @@
 import io
 import extra/mbox
 import ./dates
-import ./quoting
+import ./quoting { MaybeQuoted }
 import ./screen { Screen }
 import ./separators
 
 // Builds from before the progress had a checksum took extra/mbox's word for where a message ends,
 // and needed no subject for folder data.
 pub type Rules = older | current
-
-// A message, and how much of its start still has the mailbox's quoting.
-pub data Message { parsed: mbox.Message, quoted_size: Size = 0 }
-
-pub fn Message.unquoted(take self) -> mbox.Message {
-  var message = take @parsed
-  quoting.undo(edit message.bytes, @quoted_size)
-  message
-}
 
 pub type Splitter {
   input: io.Reader,
@@ -27,10 +18,11 @@ pub type Splitter {
   stored: io.Reader,  // for another look at the start of a message, as it is in the mailbox
   start: Size,
   pub readonly rules: Rules,
-  body_line: List<u8>? = none,  // the first line, if it's no separator, until it's been returned
+  pub readonly is_mid_message: Bool = false,  // the next line is body text, and no separator
 }
 
-// Reads the bytes from `start`, where a message begins, up to `end`.
+// Reads the bytes from `start` up to `end`. If `start` is at body text that looks like a separator,
+// where an older build may have stopped, the rest of that message comes first.
 pub fn Splitter.new(file: io.File, start: Size, end: Size, rules: Rules) -> Splitter {
   require start <= end
   claim if succeeds { result.offset() == start and result.rules == rules }
@@ -51,48 +43,27 @@ pub fn Splitter.new(file: io.File, start: Size, end: Size, rules: Rules) -> Spli
   // The first line has to be looked at before the parser reads anything.
   separators.skip_to_first(edit stored)
   screen = Screen.new(stored.position())
-
-  // An older build may have stopped at body text. The rest of that message gets a file of its own.
-  var body_line: List<u8>? = none
-  if start > 0 and separators.is_doubtful(edit stored, 0) {
-    body_line = separators.line_of(edit stored, start)
-  }
-
+  is_mid_message = start > 0 and separators.is_doubtful(edit stored, 0)
   parser.trusts_content_length =
-    body_line is none and not separators.keeps_senders_length(edit stored, 0)
-  Splitter { input, screen, parser, stored, start, rules, body_line }
+    not (is_mid_message or separators.keeps_senders_length(edit stored, 0))
+  Splitter { input, screen, parser, stored, start, rules, is_mid_message }
 }
-
-pub fn Splitter.is_mid_message(self) -> Bool { @body_line is not none }
 
 // Where the next message begins in the mailbox.
 pub fn Splitter.offset(self) -> Size { @start + @parser.offset() }
 
-pub fn Splitter.next(edit self) -> Message? {
+pub fn Splitter.next(edit self) -> MaybeQuoted? {
   // No message is left out.
   claim mbox.Reader.next.calls.size == 1
   claim if succeeds { (result is none) == (mbox.Reader.next returned none) }
 
   start = @offset()
-  var parsed = try @parse_next()
-  if @body_line.take() is some(line) {
-    parsed.bytes.replace_range(0, 0, line)
-    return Message { parsed }
+  parsed = try @parse_next()
+  if replace(edit @is_mid_message, false) {
+    @rest_of_message(start, parsed)
+  } else {
+    @whole_message(start, parsed)
   }
-
-  if parsed.received_at is none {
-    parsed.received_at = dates.on_separator(separators.line_of(edit @stored, start).utf8_lossy())
-  }
-
-  // The parser doesn't say whether it undid the quoting. If it did, this header isn't as it's
-  // stored.
-  if quoting.quoted_header(parsed.bytes) is some(header)
-      and separators.is_followed_by(edit @stored, start, header) {
-    quoted_size = header.size
-    return Message { parsed, quoted_size }
-  }
-
-  Message { parsed }
 }
 
 fn Splitter.parse_next(edit self) -> mbox.Message? {
@@ -104,4 +75,19 @@ fn Splitter.parse_next(edit self) -> mbox.Message? {
   // The parser has read the next separator, to find where this message ends.
   @parser.trusts_content_length = @screen.trusts_length_at(@offset())
   message
+}
+
+// The parser knows only some forms of date, and doesn't always undo a header's quoting.
+fn Splitter.whole_message(edit self, start: Size, take message: mbox.Message) -> MaybeQuoted {
+  if message.received_at is none {
+    message.received_at = dates.on_separator(separators.line_of(edit @stored, start).utf8_lossy())
+  }
+
+  MaybeQuoted.of(message, header => separators.is_followed_by(edit @stored, start, header))
+}
+
+// The parser took the first line for a separator, and dropped it.
+fn Splitter.rest_of_message(edit self, start: Size, take rest: mbox.Message) -> MaybeQuoted {
+  rest.bytes.replace_range(0, 0, separators.line_of(edit @stored, start))
+  MaybeQuoted.plain(rest)
 }
