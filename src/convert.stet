@@ -4,7 +4,8 @@ part catch_up
 import io
 import unix { Process }
 import extra/mbox
-import ./mailbox { Batch, BatchLimits, Batches, Mail, Mailbox }
+import ./mail { Mail }
+import ./mailbox { Batch, BatchLimits, Batches, Mailbox }
 import ./maildir { Maildir, MessageFile }
 import ./names { Stamp }
 import ./progress { Checksums, Conversion, MailboxChanged, Progress }

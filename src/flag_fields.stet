@@ -1,6 +1,10 @@
-// Takes the flag fields out of a message, and nothing else. extra/mbox would also take any line
-// after one that isn't a proper field, and would read flags from its text.
+// The fields in which mail programs keep a message's flags: which they are, what they say, and how
+// they're taken out. extra/mbox would also take any line after one that isn't a proper field, and
+// would read flags from its text.
+import extra/mbox
+import extra/mime
 import ./headers { begins_unindented_line, is_one_field }
+import ./names
 
 const flag_names: List<Text> = [
   "Status",
@@ -13,6 +17,54 @@ const flag_names: List<Text> = [
   "X-Mozilla-Status2",
   "X-Mozilla-Keys",
 ]
+
+const keyword_separators = ascii_set(", \t\r\n\u{c}")
+
+// Returns the flags in the fields that `take_from` has removed. Two things are read here and not by
+// extra/mbox. It takes quadratic time over keywords, and it doesn't report Thunderbird's forwarded
+// bit, which becomes the keyword that means the same.
+pub fn flags_in(fields: [u8]) -> mbox.Flags {
+  var keywords = Set<Text>(), others = mbox.Message { bytes: [] }
+  for field in mime.Headers.parse(fields).fields() {
+    if has_forwarded_bit(field) { keywords.add(names.forwarded_keyword) }
+    if holds_keywords(field) {
+      for word in field.value.split_in(keyword_separators) {
+        if not word.is_empty() { keywords.add(word.utf8_lossy()) }
+      }
+    } else if not is_senders_status(field) {
+      others.bytes.extend(field.raw)
+    }
+  }
+
+  mbox.Flags { standard: others.take_flags().standard, keywords: keywords.keys() }
+}
+
+fn holds_keywords(field: mime.Field) -> Bool {
+  field.name.equals_no_case_ascii("X-Keywords") or field.name.equals_no_case_ascii("X-Mozilla-Keys")
+}
+
+const status_characters = ascii_set("ROUNr \t\r\n")
+const x_status_characters = ascii_set("AFDT$ \t\r\n")
+
+// Mail programs write only those characters. extra/mbox would find flags in a word like Delivered.
+fn is_senders_status(field: mime.Field) -> Bool {
+  if field.name.equals_no_case_ascii("Status") {
+    not field.value.all(byte => status_characters.has(byte))
+  } else if field.name.equals_no_case_ascii("X-Status") {
+    not field.value.all(byte => x_status_characters.has(byte))
+  } else {
+    false
+  }
+}
+
+const blanks_and_line_endings = ascii_set(" \t\r\n")
+
+// This accepts just the values that extra/mbox reads the field's other bits from.
+fn has_forwarded_bit(field: mime.Field) -> Bool {
+  field.name.equals_no_case_ascii("X-Mozilla-Status")
+    and field.value.trim_chars(blanks_and_line_endings).parse_digits_max(16, 0xffff) is some(status)
+    and (status & 0x1000) != 0
+}
 
 // Removes the flag fields from a message's header, and returns them.
 pub fn take_from(edit message: List<u8>) -> List<u8> {

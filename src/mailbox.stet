@@ -3,16 +3,10 @@ import file_details
 import io
 import xxh
 import extra/mbox
-import extra/mime
-import ./flag_fields
-import ./gmail
-import ./headers
-import ./names
+import ./folder_data { is_folder_data }
+import ./mail { Mail, to_mail }
 import ./quoting { MaybeQuoted }
 import ./splitter { Rules, Splitter }
-
-// A message as it's to be stored, without its flag fields.
-pub data Mail { bytes: List<u8>, flags: mbox.Flags, received_at: Moment? = none }
 
 // Consecutive messages, and the offset in the mailbox at which the next one begins.
 pub data Batch { mail: List<Mail>, end: Size }
@@ -144,96 +138,4 @@ spec fn messages_read() -> [MaybeQuoted] {
 spec fn mail_among(messages: [MaybeQuoted], is_at_top: Bool, rules: Rules) -> [Mail] {
   has_folder_data = is_at_top and messages.size > 0 and is_folder_data(messages[0], rules)
   messages[if has_folder_data { 1 } else { 0 }..].map(message => to_mail(message.unquoted()))
-}
-
-// extra/mbox accepts any message with an X-IMAP field, even a sender's. This goes by the header
-// that extra/mime finds, before any quoting is undone here. Otherwise it could change the counts of
-// a conversion that has begun.
-fn is_folder_data(message: MaybeQuoted, rules: Rules) -> Bool {
-  header = mime.Headers.parse(message.as_parsed.bytes)
-  has_folders_numbers(header) and (rules is :older or has_folders_subject(header))
-}
-
-fn has_folders_numbers(header: mime.Headers) -> Bool {
-  header.get_all("X-IMAP").any(value => {
-    value.words().list() is [validity, last_id, ..] and is_number(validity) and is_number(last_id)
-  })
-}
-
-fn has_folders_subject(header: mime.Headers) -> Bool {
-  header.get_all("Subject")
-    .any(value => value.upper_ascii().starts_with("DON'T DELETE THIS MESSAGE"))
-}
-
-fn is_number(word: [u8]) -> Bool { word.all(byte => byte.is_digit()) }
-
-fn to_mail(take message: mbox.Message) -> Mail {
-  claim result.bytes == flag_fields.without(message.bytes, headers.size(message.bytes))
-  claim result.received_at == message.received_at
-
-  // Labels replace all that the flag fields give, apart from keywords, and nothing else does.
-  claim {
-    fields = flag_fields.within(message.bytes, headers.size(message.bytes))
-    if gmail.labels_field(message) is some(value) {
-      gmail.are_flags_for(mime.decode_header_text(value).bytes, result.flags.standard)
-        and result.flags.keywords == flags_in(fields).keywords
-    } else {
-      result.flags == flags_in(fields)
-    }
-  }
-
-  labels = gmail.labels_field(message)
-  var bytes = take message.bytes
-  var flags = flags_in(flag_fields.take_from(edit bytes))
-
-  // The keywords stay, since forwarded mail always has P, and no label stands for that.
-  if labels is some(value) { flags.standard = gmail.flags_for(value) }
-  Mail { bytes, flags, received_at: message.received_at }
-}
-
-const keyword_separators = ascii_set(", \t\r\n\u{c}")
-
-// Two things are read here and not by extra/mbox. It takes quadratic time over keywords, and it
-// doesn't report Thunderbird's forwarded bit, which becomes the keyword that means the same.
-fn flags_in(fields: [u8]) -> mbox.Flags {
-  var keywords = Set<Text>(), others = mbox.Message { bytes: [] }
-  for field in mime.Headers.parse(fields).fields() {
-    if has_forwarded_bit(field) { keywords.add(names.forwarded_keyword) }
-    if holds_keywords(field) {
-      for word in field.value.split_in(keyword_separators) {
-        if not word.is_empty() { keywords.add(word.utf8_lossy()) }
-      }
-    } else if not is_senders_status(field) {
-      others.bytes.extend(field.raw)
-    }
-  }
-
-  mbox.Flags { standard: others.take_flags().standard, keywords: keywords.keys() }
-}
-
-fn holds_keywords(field: mime.Field) -> Bool {
-  field.name.equals_no_case_ascii("X-Keywords") or field.name.equals_no_case_ascii("X-Mozilla-Keys")
-}
-
-const status_characters = ascii_set("ROUNr \t\r\n")
-const x_status_characters = ascii_set("AFDT$ \t\r\n")
-
-// Mail programs write only those characters. extra/mbox would find flags in a word like Delivered.
-fn is_senders_status(field: mime.Field) -> Bool {
-  if field.name.equals_no_case_ascii("Status") {
-    not field.value.all(byte => status_characters.has(byte))
-  } else if field.name.equals_no_case_ascii("X-Status") {
-    not field.value.all(byte => x_status_characters.has(byte))
-  } else {
-    false
-  }
-}
-
-const blanks_and_line_endings = ascii_set(" \t\r\n")
-
-// This accepts just the values that extra/mbox reads the field's other bits from.
-fn has_forwarded_bit(field: mime.Field) -> Bool {
-  field.name.equals_no_case_ascii("X-Mozilla-Status")
-    and field.value.trim_chars(blanks_and_line_endings).parse_digits_max(16, 0xffff) is some(status)
-    and (status & 0x1000) != 0
 }

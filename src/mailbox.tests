@@ -3,6 +3,7 @@ import system { FakeDisk }
 import time
 import xxh
 import extra/mbox
+import ./flag_fields { flags_in }
 import ./model
 import ./names
 import ./samples { folder_data, from_gmail, mbox_of, separator }
