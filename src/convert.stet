@@ -8,7 +8,7 @@ import ./mail { Mail }
 import ./mailbox { Batch, BatchLimits, Batches, Mailbox }
 import ./maildir { Maildir, MessageFile }
 import ./names { Stamp }
-import ./progress { Checksums, Conversion, MailboxChanged, Progress }
+import ./progress { Checksums, Conversion, ChangedBetweenRuns, Progress }
 
 pub data NoHostName {}
 
@@ -34,11 +34,11 @@ pub fn convert(from: Path, to: Path, limits: BatchLimits) -> Size {
     convert_into(source, path, Maildir.open(to), limits, edit warning)
   } catch e {
     // A change can cause other failures, as when a read finds that the mailbox has been cut.
-    mailbox.confirm("{from}", source.opened_as, () => io.stat(from))
+    mailbox.fail_if_changed_at_path("{from}", source.opened_as, () => io.stat(from))
     fail e
   }
 
-  mailbox.confirm("{from}", source.opened_as, () => io.stat(from))
+  mailbox.fail_if_changed_at_path("{from}", source.opened_as, () => io.stat(from))
   written
 }
 
@@ -141,7 +141,10 @@ fn Run.plan(edit self, source: Mailbox, path: Str) -> List<Size> {
 
   // If no message begins where the last conversion ended, its last message has since grown.
   offset = indexes.last().map(index => @progress.conversions[index].end) else 0
-  has_new_mail = source.has_message_at(offset) catch mbox.FormatError(_) { fail MailboxChanged {} }
+  has_new_mail = source.has_message_at(offset) catch mbox.FormatError(_) {
+    fail ChangedBetweenRuns {}
+  }
+
   if has_new_mail {
     checksum = checksums.get(end) else panic("the mailbox reaches its own size")
     indexes.push(@progress.conversions.size)

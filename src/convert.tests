@@ -129,7 +129,7 @@ test "a change to a message that's in place, but past the saved progress, is not
   io.rename("out/tmp/{name}", "out/new/{name}")
 
   io.save("in", contents.replace("To: a", "To: z"))
-  expect convert("in", "out", pairs) fails MailboxChanged {}
+  expect convert("in", "out", pairs) fails ChangedBetweenRuns {}
 }
 
 test "the warning on keywords counts as given, even if the conversion then fails" {

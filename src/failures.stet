@@ -4,7 +4,7 @@ import system
 import extra/mbox
 import ./convert { NoHostName }
 import ./maildir { DamagedProgress, UnusableSubfolder }
-import ./progress { MailboxChanged }
+import ./progress { ChangedBetweenRuns }
 
 pub data Failure { message: Text }
 
@@ -16,7 +16,7 @@ pub const changed_advice =
 // Failure.
 pub fn worded(
   mailbox: Str,
-  conversion: fn() -> Size fails io.Error | mbox.FormatError | mbox.TooLargeError | DamagedProgress | UnusableSubfolder | MailboxChanged | NoHostName,
+  conversion: fn() -> Size fails io.Error | mbox.FormatError | mbox.TooLargeError | DamagedProgress | UnusableSubfolder | ChangedBetweenRuns | NoHostName,
 ) -> Size {
   conversion() catch e {
     message = match e {
@@ -25,7 +25,7 @@ pub fn worded(
       mbox.TooLargeError(_) => panic("a message can't be larger than its mailbox")
       DamagedProgress(damaged) => "{damaged.path}: the progress is damaged: {damaged.problem}"
       UnusableSubfolder(subfolder) => "{subfolder.path}: {subfolder.problem}"
-      MailboxChanged(_) => "{mailbox}: {changed_advice}"
+      ChangedBetweenRuns(_) => "{mailbox}: {changed_advice}"
       NoHostName(_) => "can't find this host's name"
     }
 

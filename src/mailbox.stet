@@ -1,4 +1,8 @@
 // Reads the mail in an mbox file, a batch at a time.
+//
+// A mailbox can change in three ways. `fail_if_edited_in_place` watches the open file as it's read.
+// `fail_if_changed_at_path` looks at the path again when the run ends. A change since an earlier
+// run is found by its checksums, and is progress.stet's `ChangedBetweenRuns`.
 import file_details
 import io
 import xxh
@@ -28,14 +32,18 @@ fn Mailbox.of(take file: io.File) -> Mailbox {
 
 pub fn Mailbox.size(self) -> Size { Size(@opened_as.size) }
 
-// Offsets mean nothing in a mailbox that a mail program has rewritten.
-fn Mailbox.fail_if_changed(self) {
+// Offsets mean nothing once a mail program has written to the open file.
+fn Mailbox.fail_if_edited_in_place(self) {
   if @file.stat() != @opened_as { fail @file.error(:changed) }
 }
 
 // Fails unless `look` finds the very file that was opened, with the same size and time. A mail
 // program may have put another at its path, which the open file doesn't show.
-pub fn confirm(name: Str, opened_as: io.Stat, look: fn() -> io.Stat? fails io.Error) {
+pub fn fail_if_changed_at_path(
+  name: Str,
+  opened_as: io.Stat,
+  look: fn() -> io.Stat? fails io.Error,
+) {
   now = look() catch io.Error { reason: :missing | :not_folder | :link | :invalid, .. } { none }
   if now != opened_as { fail io.Error { path: name, reason: :changed } }
 }
@@ -50,7 +58,7 @@ pub fn Mailbox.checksums(self, sizes: [Size]) -> Map<Size, u64> {
     done = size
   }
 
-  @fail_if_changed()
+  @fail_if_edited_in_place()
   checksums
 }
 
@@ -69,7 +77,7 @@ pub fn Mailbox.has_message_at(self, start: Size) -> Bool {
 pub fn Mailbox.mail_taken_for_folder_data(self, end: Size) -> Mail? {
   var splitter = Splitter.new(@file, 0, end, :older)
   top = try splitter.next()
-  @fail_if_changed()
+  @fail_if_edited_in_place()
   if is_folder_data(top, :older) and not is_folder_data(top, :current) {
     to_mail(top.unquoted())
   } else {
@@ -110,7 +118,7 @@ pub fn Batches.next(edit self) -> Batch? {
     messages_read().is_empty() and Splitter.next returned none
   }
 
-  claim if succeeds { Mailbox.fail_if_changed returned _ }
+  claim if succeeds { Mailbox.fail_if_edited_in_place returned _ }
 
   first = @offset()
   rules = @splitter.rules
@@ -126,7 +134,7 @@ pub fn Batches.next(edit self) -> Batch? {
     if mail.size >= @limits.messages or @offset() - first >= @limits.bytes { break }
   }
 
-  @mailbox.fail_if_changed()
+  @mailbox.fail_if_edited_in_place()
   if has_read_any or @offset() != first { Batch { mail, end: @offset() } } else { none }
 }
 

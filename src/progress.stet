@@ -33,7 +33,7 @@ pub type Checksums = Map<Size, u64>
 fn Conversion.is_part_of(self, checksums: Checksums) -> Bool { checksums.get(@end) == @checksum }
 
 // The mailbox isn't what was converted, so there's no telling which of its messages are in place.
-pub data MailboxChanged {}
+pub data ChangedBetweenRuns {}
 
 // Returns the positions of a mailbox's conversions, or fails if its path had other contents before.
 // One that ends no later than an earlier one is left out, since it would repeat that one's mail. It
@@ -56,7 +56,7 @@ pub fn Progress.conversions_of(self, path: Str, checksums: Checksums) -> List<Si
     }
 
     if not conversion.is_part_of(checksums) {
-      if conversion.paths.has(path) { fail MailboxChanged {} }
+      if conversion.paths.has(path) { fail ChangedBetweenRuns {} }
     } else if conversion.end > covered {
       found.push(index)
       covered = conversion.end

@@ -35,10 +35,11 @@ pub fn convert_tree(from: Path, to: Path, limits: BatchLimits) -> Bool {
   }
 
   // And only if each was still as it had been opened, once all of them had been converted.
-  claim before TreeRun.convert { TreeRun.confirm never called }
+  claim before TreeRun.convert { TreeRun.fail_if_changed_at_path never called }
   claim if succeeds and result {
-    last Survey.of returned survey
-      and every path in survey.mailboxes { TreeRun.confirm(from: from, path: path) returned _ }
+    last Survey.of returned survey and every path in survey.mailboxes {
+      TreeRun.fail_if_changed_at_path(from: from, path: path) returned _
+    }
   }
 
   folder = io.Folder.open_to_read(from)
@@ -65,7 +66,7 @@ pub fn convert_tree(from: Path, to: Path, limits: BatchLimits) -> Bool {
   }
 
   for path in survey.mailboxes {
-    run.confirm(from, path) catch error {
+    run.fail_if_changed_at_path(from, path) catch error {
       run.report(path, Failure { message: error.unquoted() })
       has_failed = true
     }
@@ -129,13 +130,17 @@ fn TreeRun.convert(edit self, path: Str) -> Size {
 
 // Fails if a mailbox that was opened has changed since. The folder is opened again, as it too may
 // have been replaced.
-fn TreeRun.confirm(self, from: Path, path: Str) {
+fn TreeRun.fail_if_changed_at_path(self, from: Path, path: Str) {
   claim if succeeds and @opened_as.get(path) is some(opened_as) {
     any io.Folder.stat(_, looked_at) returned some(now) { looked_at == path and now == opened_as }
   }
 
   opened_as = @opened_as.get(path) else return
-  mailbox.confirm(@folder.name_of(path), opened_as, () => io.Folder.open_to_read(from).stat(path))
+  mailbox.fail_if_changed_at_path(
+    @folder.name_of(path),
+    opened_as,
+    () => io.Folder.open_to_read(from).stat(path),
+  )
 }
 
 // Some failures only name a file in the maildir. A change that stopped a mailbox's conversion is
