@@ -26,13 +26,14 @@ pub fn convert(from: Path, to: Path, limits: BatchLimits) -> Size {
   }
 
   source = Mailbox.open(from)
-  written = {
-    path = io.real_path(from)
-    _ = source.has_message_at(0)  // What isn't a mailbox is refused before anything is created.
-
-    var warning = KeywordWarning {}
-    convert_into(source, path, Maildir.open(to), limits, edit warning)
-  } catch e {
+  var warning = KeywordWarning {}
+  written = convert_opened(
+    source,
+    io.real_path(from),
+    () => Maildir.open(to),
+    limits,
+    edit warning,
+  ) catch e {
     // A change can cause other failures, as when a read finds that the mailbox has been cut.
     mailbox.fail_if_changed_at_path("{from}", source.opened_as, () => io.stat(from))
     fail e
@@ -42,7 +43,19 @@ pub fn convert(from: Path, to: Path, limits: BatchLimits) -> Size {
   written
 }
 
-// `path` is the mailbox's absolute path, with no link in it.
+// The work on one mailbox, alone or in a tree. `path` is its absolute path, with no link in it. The
+// caller has to call `fail_if_changed_at_path` when its whole run ends.
+pub fn convert_opened<E>(
+  source: Mailbox,
+  path: Str,
+  open_target: fn() -> Maildir fails E | io.Error,
+  limits: BatchLimits,
+  edit warning: KeywordWarning,
+) -> Size {
+  source.fail_unless_mbox()  // What isn't a mailbox is refused before its maildir is created.
+  convert_into(source, path, open_target(), limits, edit warning)
+}
+
 pub fn convert_into(
   source: Mailbox,
   path: Str,

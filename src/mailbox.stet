@@ -62,6 +62,9 @@ pub fn Mailbox.checksums(self, sizes: [Size]) -> Map<Size, u64> {
   checksums
 }
 
+// An empty file is an mbox too.
+pub fn Mailbox.fail_unless_mbox(self) { _ = @has_message_at(0) }
+
 // Returns false if there are only empty lines from `start` on, and fails if anything but a message
 // comes after those.
 pub fn Mailbox.has_message_at(self, start: Size) -> Bool {

@@ -66,9 +66,7 @@ fn Survey.note_file(edit self, folder: io.Folder, path: Str, has_index: Bool) {
 
 // A file that can't be read may hold mail, so it's tried in its turn, and fails then.
 fn may_be_mailbox(folder: io.Folder, path: Str) -> Bool {
-  _ = Mailbox.open_in(folder, path).has_message_at(0) catch e {
-    return e is not mbox.FormatError(_)
-  }
+  Mailbox.open_in(folder, path).fail_unless_mbox() catch e { return e is not mbox.FormatError(_) }
 
   true
 }

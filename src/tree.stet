@@ -118,9 +118,14 @@ fn TreeRun.convert(edit self, path: Str) -> Size {
   written = failures.worded(@folder.name_of(path), () => {
     source = Mailbox.open_in(@folder, path)
     @opened_as[path] = source.opened_as
-    _ = source.has_message_at(0)  // It may have changed, or have been unreadable, in the survey.
-    target = @target.open_place(place)
-    convert.convert_into(source, "{@real_path}/{path}", target, @limits, edit @warning)
+    real_path = "{@real_path}/{path}"
+    convert.convert_opened(
+      source,
+      real_path,
+      () => @target.open_place(place),
+      @limits,
+      edit @warning,
+    )
   })
 
   Console.print("{on_one_line(name)} -> {place}: {convert.summary(written)}")
