@@ -40,8 +40,8 @@ fn run(limits: BatchLimits) -> u8 {
 }
 
 fn run_one(from: Path, to: Path, limits: BatchLimits) -> u8 {
-  written = failures.worded("{from}", () => convert.convert(from, to, limits)) catch failure {
-    failures.report(failure.message)
+  written = failures.classified(() => convert.convert(from, to, limits)) catch failure {
+    failures.report(failure.message_alone("{from}"))
     return 1
   }
 
@@ -55,7 +55,7 @@ fn run_tree(from: Path, to: Path, limits: BatchLimits) -> u8 {
   is_all_in_place = tree.convert_tree(from, to, limits) catch e {
     failures.report(match e {
       io.Error(error) => error.unquoted()
-      failures.Failure(refusal) => refusal.message
+      tree.Refusal(refusal) => refusal.message
     })
 
     return 1

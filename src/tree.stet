@@ -8,6 +8,9 @@ import ./maildir { MaildirTree }
 import ./places
 import ./survey { Survey }
 
+// Why none of a tree was converted.
+pub data Refusal { message: Text }
+
 // Returns whether all the mail is in place. It only fails before any mailbox has been converted.
 pub fn convert_tree(from: Path, to: Path, limits: BatchLimits) -> Bool {
   // Nothing is created or changed unless the folders are apart, and so are the mailboxes' places.
@@ -45,12 +48,12 @@ pub fn convert_tree(from: Path, to: Path, limits: BatchLimits) -> Bool {
   folder = io.Folder.open_to_read(from)
   real_path = io.real_path(from)
   if overlap(from, to) {
-    fail Failure { message: "{from} and {to} are the same folder, or one is inside the other" }
+    fail Refusal { message: "{from} and {to} are the same folder, or one is inside the other" }
   }
 
   survey = Survey.of(folder)
   if survey.mailboxes.is_empty() and not survey.has_gaps {
-    fail Failure { message: "{from}: there's no mailbox in it" }
+    fail Refusal { message: "{from}: there's no mailbox in it" }
   }
 
   refuse_clashes(folder, survey.mailboxes)
@@ -67,7 +70,7 @@ pub fn convert_tree(from: Path, to: Path, limits: BatchLimits) -> Bool {
 
   for path in survey.mailboxes {
     run.fail_if_changed_at_path(from, path) catch error {
-      run.report(path, Failure { message: error.unquoted() })
+      run.report(path, :of_file(error))
       has_failed = true
     }
   }
@@ -89,7 +92,7 @@ fn refuse_clashes(folder: io.Folder, mailboxes: [Text]) {
     failures.report("{both} would both go to {clash.place}")
   }
 
-  fail Failure { message: "nothing was converted, since each mailbox needs a place of its own" }
+  fail Refusal { message: "nothing was converted, since each mailbox needs a place of its own" }
 }
 
 type TreeRun {
@@ -98,8 +101,10 @@ type TreeRun {
   target: MaildirTree,
   limits: BatchLimits,
   warning: KeywordWarning = KeywordWarning {},
-  opened_as: Map<Text, io.Stat> = Map(),  // by each mailbox's path under the folder
-  reported: Set<Text> = Set(),
+
+  // These are by each mailbox's path under the folder.
+  opened_as: Map<Text, io.Stat> = Map(),
+  reported: Map<Text, Failure> = Map(),
 }
 
 // Converts one mailbox, prints its line, and returns the number of messages that were written.
@@ -113,9 +118,9 @@ fn TreeRun.convert(edit self, path: Str) -> Size {
     any Mailbox.open_in returned source { @opened_as.get(path) == source.opened_as }
   }
 
-  name = places.text_of(path) else fail Failure { message: "its name isn't UTF-8" }
+  name = places.text_of(path) else fail Failure.of_mailbox("its name isn't UTF-8")
   place = places.place_of(name)
-  written = failures.worded(@folder.name_of(path), () => {
+  written = failures.classified(() => {
     source = Mailbox.open_in(@folder, path)
     @opened_as[path] = source.opened_as
     real_path = "{@real_path}/{path}"
@@ -148,13 +153,12 @@ fn TreeRun.fail_if_changed_at_path(self, from: Path, path: Str) {
   )
 }
 
-// Some failures only name a file in the maildir. A change that stopped a mailbox's conversion is
-// found again at the end, but is only reported once.
+// A change that stopped a mailbox's conversion is found again at the end, but is only reported
+// once.
 fn TreeRun.report(edit self, path: Str, failure: Failure) {
-  start = "{@folder.name_of(path)}: "
-  message = start + failure.message.trim_prefix(start)
-  if not @reported.has(message) { failures.report(message) }
-  @reported.add(message)
+  if @reported.get(path) == failure { return }
+  failures.report(failure.message_in_tree(@folder.name_of(path)))
+  @reported[path] = failure
 }
 
 fn on_one_line(name: Str) -> Text {
