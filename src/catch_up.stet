@@ -1,5 +1,4 @@
-// Takes over a conversion that an older build began. A file is matched to its message by its count,
-// and that build counted by other rules, so those have to apply as far as its last file.
+// Takes over a conversion that an older build began, in the steps that older_builds.stet gives.
 part of convert
 
 fn Run.catch_up(edit self, source: Mailbox, index: Size, edit warning: KeywordWarning) {
@@ -50,15 +49,25 @@ fn Run.deliver_skipped_top(
   edit warning: KeywordWarning,
 ) {
   claim before Maildir.deliver(_, files) {
-    any Mailbox.mail_taken_for_folder_data returned some(mail) {
+    any mail_taken_for_folder_data returned some(mail) {
       files.size == 1 and is_file_for(conversion.stamp, 0, mail, files[0])
     }
   }
 
-  mail = source.mail_taken_for_folder_data(conversion.end) else return
+  mail = mail_taken_for_folder_data(source, conversion.end) else return
   warning.give_for([mail])
   @target.deliver([file_for(conversion.stamp, 0, mail)])
   @written += 1
+}
+
+// Returns the message at the top, if it's mail that an older build would have skipped.
+fn mail_taken_for_folder_data(source: Mailbox, end: Size) -> Mail? {
+  top = try source.first_message(end, :older)
+  if is_folder_data(top, :older) and not is_folder_data(top, :current) {
+    to_mail(top.unquoted())
+  } else {
+    none
+  }
 }
 
 // Returns false if there's no message left up to `last_count`.

@@ -4,7 +4,8 @@ part catch_up
 import io
 import unix { Process }
 import extra/mbox
-import ./mail { Mail }
+import ./folder_data { is_folder_data }
+import ./mail { Mail, to_mail }
 import ./mailbox { Batch, BatchLimits, Batches, Mailbox }
 import ./maildir { Maildir, MessageFile }
 import ./names { Stamp }

@@ -1,14 +1,14 @@
 // Recognizes the message in which a mail program keeps a folder's own data. extra/mbox accepts any
 // message with an X-IMAP field, even a sender's.
 import extra/mime
+import ./older_builds { Rules }
 import ./quoting { MaybeQuoted }
-import ./splitter { Rules }
 
 // Unlike the flags, this goes by the header that extra/mime finds, with any quoting still in it.
 // Otherwise it could change the counts of a conversion that has begun.
 pub fn is_folder_data(message: MaybeQuoted, rules: Rules) -> Bool {
   header = mime.Headers.parse(message.as_parsed.bytes)
-  has_folders_numbers(header) and (rules is :older or has_folders_subject(header))
+  has_folders_numbers(header) and (not rules.needs_folders_subject or has_folders_subject(header))
 }
 
 fn has_folders_numbers(header: mime.Headers) -> Bool {

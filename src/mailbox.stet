@@ -9,8 +9,9 @@ import xxh
 import extra/mbox
 import ./folder_data { is_folder_data }
 import ./mail { Mail, to_mail }
+import ./older_builds { Rules }
 import ./quoting { MaybeQuoted }
-import ./splitter { Rules, Splitter }
+import ./splitter { Splitter }
 
 // Consecutive messages, and the offset in the mailbox at which the next one begins.
 pub data Batch { mail: List<Mail>, end: Size }
@@ -76,16 +77,12 @@ pub fn Mailbox.has_message_at(self, start: Size) -> Bool {
   start < @size() and rest.splitter.next() is not none
 }
 
-// Returns the message at the top, if it's mail that an older build would have skipped.
-pub fn Mailbox.mail_taken_for_folder_data(self, end: Size) -> Mail? {
-  var splitter = Splitter.new(@file, 0, end, :older)
+// Returns the message at the top, even if it's folder data.
+pub fn Mailbox.first_message(self, end: Size, rules: Rules) -> MaybeQuoted? {
+  var splitter = Splitter.new(@file, 0, end, rules)
   top = try splitter.next()
   @fail_if_edited_in_place()
-  if is_folder_data(top, :older) and not is_folder_data(top, :current) {
-    to_mail(top.unquoted())
-  } else {
-    none
-  }
+  top
 }
 
 pub type Batches { mailbox: read Mailbox, splitter: Splitter, limits: BatchLimits }

@@ -5,6 +5,7 @@ import json
 import system
 import tasks
 import ./names { Stamp }
+import ./older_builds
 import ./places
 import ./progress { Progress }
 import ./seal
@@ -92,17 +93,26 @@ fn MaildirTree.is_alias(edit self, name: Str) -> Bool {
 }
 
 pub fn Maildir.load_progress(self) -> Progress {
-  // What's in the file is only believed once its checksum has been checked.
+  // What's in the file is only believed once its checksum has been checked, if it has one.
   claim before json.decode_saved(source) {
     any io.Folder.read(_, path) returned saved {
-      path == "mbox2maildir.json" and seal.unwrap(saved) == some(source)
+      path == "mbox2maildir.json"
+        and if older_builds.saved_bare(saved) {
+          saved == source
+        } else {
+          seal.unwrap(saved) == some(source)
+        }
     }
   }
 
   saved = @root.read(progress_name) catch io.Error { reason: :missing, .. } { return Progress {} }
   path = @root.name_of(progress_name)
-  intact = seal.unwrap(saved)
-    else fail DamagedProgress { path, problem: "its checksum doesn't match" }
+  intact = if older_builds.saved_bare(saved) {
+    saved[..]
+  } else {
+    seal.unwrap(saved) else fail DamagedProgress { path, problem: "its checksum doesn't match" }
+  }
+
   json.decode_saved<Progress>(intact) catch e { fail DamagedProgress { path, problem: "{e}" } }
 }
 

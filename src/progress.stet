@@ -1,7 +1,7 @@
 // How far each conversion into a maildir has got. This is saved in the maildir.
 import json { Json }
 import ./names { Stamp }
-import ./splitter { Rules }
+import ./older_builds { Rules }
 
 // A conversion covers a mailbox up to `end`. Mail that's added later gets another one, which begins
 // there.

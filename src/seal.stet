@@ -10,15 +10,14 @@ pub fn wrap(json: [u8]) -> List<u8> {
   concat([head, Int(crc.crc32(0, json)).hex(digits), middle, json, tail])
 }
 
-// Returns none if the checksum doesn't match. What an older build saved has none, and is all JSON.
+// Returns none if the checksum doesn't match.
 pub fn unwrap(saved: [u8]) -> [u8]? {
-  if not is_wrapped(saved) { return saved }
   json = try saved.slice(head.size + digits + middle.size, saved.size - tail.size)
   if wrap(json) == saved { json } else { none }
 }
 
-// Either sign is enough, so that damage to one can't make this pass for an older build's.
-fn is_wrapped(saved: [u8]) -> Bool {
+// Either sign is enough, so that damage to one can't hide that there's a checksum.
+pub fn looks_wrapped(saved: [u8]) -> Bool {
   at = head.size + digits
   saved.starts_with(head) or (saved.size >= at and saved[at..].starts_with(middle))
 }

@@ -3,13 +3,10 @@
 import io
 import extra/mbox
 import ./dates
+import ./older_builds { Rules }
 import ./quoting { MaybeQuoted }
 import ./screen { Screen }
 import ./separators
-
-// Builds from before the progress had a checksum took extra/mbox's word for where a message ends,
-// and needed no subject for folder data.
-pub type Rules = older | current
 
 pub type Splitter {
   input: io.Reader,
@@ -36,7 +33,7 @@ pub fn Splitter.new(file: io.File, start: Size, end: Size, rules: Rules) -> Spli
   parser.max_message_bytes = end
   input = file.reader(at: start, max_bytes: end - start)
   var stored = file.reader(at: start, max_bytes: end - start)
-  if rules is :older {
+  if not rules.screens_separators {
     return Splitter { input, screen: Screen.new(start), parser, stored, start, rules }
   }
 
@@ -67,7 +64,7 @@ pub fn Splitter.next(edit self) -> MaybeQuoted? {
 }
 
 fn Splitter.parse_next(edit self) -> mbox.Message? {
-  if @rules is :older { return @parser.next(() => @input.next()) }
+  if not @rules.screens_separators { return @parser.next(() => @input.next()) }
 
   var message = try @parser.next(() => @screen.next_masked(edit @input))
   @screen.unmask(edit message.bytes)
