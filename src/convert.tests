@@ -70,10 +70,15 @@ test "progress isn't saved past a file that couldn't be moved, and the next run 
   expect FileControl.rename_new_in.calls.count(call => call.result == :done) == 5
 }
 
+// Makes a run fail as it moves its first file, which leaves its whole first batch in tmp.
+fn stop_at_first_move<E>(run: fn() -> Size fails E | io.Error) {
+  FileControl.rename_new_in.answer_next(:failed(:full))
+  expect run() fails io.Error { reason: :full, .. }
+}
+
 test "a file that a mail program has moved since the interruption isn't written again" {
   io.save("in", contents)
-  FileControl.rename_new_in.answer_next(:failed(:full))
-  expect convert("in", "out", pairs) fails io.Error { reason: :full, .. }
+  stop_at_first_move(() => convert("in", "out", pairs))
 
   // The first file gets into place without the progress knowing, and is then read.
   name = io.list_names("out/tmp")[0]
@@ -87,8 +92,7 @@ test "files that an earlier run named without their P keep their names" {
   statuses = ["1000", "1001", "1001"]
   forwarded = statuses.map(status => "X-Mozilla-Status: {status}\nTo: a\n")
   io.save("in", mbox_of(forwarded.map(message => message[..])))
-  FileControl.rename_new_in.answer_next(:failed(:full))
-  expect convert("in", "out", BatchLimits {}) fails io.Error { reason: :full, .. }
+  stop_at_first_move(() => convert("in", "out", BatchLimits {}))
 
   // That run was interrupted with two files in place, and the third still in tmp.
   [first, second, third] = io.list_names("out/tmp") else panic("there are three messages")
@@ -106,8 +110,7 @@ test "files that an earlier run named without their P keep their names" {
 
 test "files that an earlier run named without their labels' letters keep their names" {
   io.save("in", from_gmail(1, "X-Gmail-Labels: Starred\n").repeat(2))
-  FileControl.rename_new_in.answer_next(:failed(:full))
-  expect convert("in", "out", pairs) fails io.Error { reason: :full, .. }
+  stop_at_first_move(() => convert("in", "out", pairs))
 
   // That run was interrupted with one file in place, and the other still in tmp.
   [first, second] = io.list_names("out/tmp") else panic("there are two messages")
@@ -123,8 +126,7 @@ test "files that an earlier run named without their labels' letters keep their n
 
 test "a change to a message that's in place, but past the saved progress, is noticed" {
   io.save("in", contents)
-  FileControl.rename_new_in.answer_next(:failed(:full))
-  expect convert("in", "out", pairs) fails io.Error { reason: :full, .. }
+  stop_at_first_move(() => convert("in", "out", pairs))
   name = io.list_names("out/tmp")[0]
   io.rename("out/tmp/{name}", "out/new/{name}")
 
@@ -134,15 +136,10 @@ test "a change to a message that's in place, but past the saved progress, is not
 
 test "the warning on keywords counts as given, even if the conversion then fails" {
   io.save("in", mbox_of(["X-Keywords: work\nTo: a\n"]))
-  FileControl.rename_new_in.answer_next(:failed(:full))
   var warning = KeywordWarning {}
-  expect convert_into(
-    Mailbox.open("in"),
-    "/in",
-    Maildir.open("out"),
-    pairs,
-    edit warning,
-  ) fails io.Error { reason: :full, .. }
+  stop_at_first_move(
+    () => convert_into(Mailbox.open("in"), "/in", Maildir.open("out"), pairs, edit warning)
+  )
   expect warning.is_given
 }
 
@@ -331,8 +328,7 @@ test "those forms of date make no body line a separator" {
 
 test "only this conversion's leftovers are removed from tmp, and they're never trusted" {
   io.save("in", contents)
-  FileControl.rename_new_in.answer_next(:failed(:full))
-  expect convert("in", "out", pairs) fails io.Error { reason: :full, .. }
+  stop_at_first_move(() => convert("in", "out", pairs))
 
   [first, second] = io.list_names("out/tmp") else panic("a batch has two files")
   io.save("out/tmp/{first}", "To")
@@ -362,8 +358,7 @@ test "a mailbox's run doesn't carry on with an older, shorter copy of it" {
   save_first(5, "in")
   save_first(3, "backup")
   expect convert("in", "out", pairs) == 5
-  FileControl.rename_new_in.answer_next(:failed(:full))
-  expect convert("backup", "out", pairs) fails io.Error { reason: :full, .. }
+  stop_at_first_move(() => convert("backup", "out", pairs))
 
   expect convert("in", "out", pairs) == 0
   expect copies() == [1, 1, 1, 1, 1]
