@@ -11,7 +11,7 @@ import ./seal
 with Fs, Disk, FileInfo, FileControl = FakeDisk.new(), Process = FakeProcess.new()
 
 const messages: List<Text> = ["To: a\n", "Status: R\nTo: b\n", "To: c\n", "To: d\n", "To: e\n"]
-const contents = mbox_of([folder_data]) + mbox_of(messages.map(message => message[..]))
+const contents = mbox_of([folder_data]) + mbox_of(messages)
 const pairs = BatchLimits { messages: 2 }
 
 // Works out from the mailbox itself how many messages begin before an offset.
@@ -91,7 +91,7 @@ test "a file that a mail program has moved since the interruption isn't written 
 test "files that an earlier run named without their P keep their names" {
   statuses = ["1000", "1001", "1001"]
   forwarded = statuses.map(status => "X-Mozilla-Status: {status}\nTo: a\n")
-  io.save("in", mbox_of(forwarded.map(message => message[..])))
+  io.save("in", mbox_of(forwarded))
   stop_at_first_move(() => convert("in", "out", BatchLimits {}))
 
   // That run was interrupted with two files in place, and the third still in tmp.
@@ -351,7 +351,7 @@ fn copies() -> List<Size> {
 }
 
 fn save_first(count: Size, path: Path) {
-  io.save(path, mbox_of([folder_data]) + mbox_of(messages[..count].map(message => message[..])))
+  io.save(path, mbox_of([folder_data]) + mbox_of(messages[..count]))
 }
 
 test "a mailbox's run doesn't carry on with an older, shorter copy of it" {

@@ -1,6 +1,7 @@
 import codec
 import ./model
 import ./names
+import ./samples { texts_from }
 
 fn letters_for(value: [u8]) -> Text {
   names.flag_letters(mbox.Flags { standard: flags_for(value) })
@@ -47,15 +48,9 @@ test "whichever byte is in one label, the others are read" {
 }
 
 test "any six pieces of a list give the letters that a model does" {
-  pieces = [",", "\"", " ", "x", "Unread", "Starred", "Draft", "s", "Trash"]
-  var lists: List<Text> = [""]
-  for _ in 0..4 {
-    lists = lists.flat_map(list => pieces.map(piece => list + piece))
-  }
-
+  pieces: List<Text> = [",", "\"", " ", "x", "Unread", "Starred", "Draft", "s", "Trash"]
   start = pieces[each(0..pieces.size)] + pieces[each(0..pieces.size)]
-  for rest in lists {
-    list = start + rest
+  for list in texts_from(pieces, 4, above: start) {
     expect (list, letters_for(list)) == (list, model.letters_for_labels(list))
   }
 }

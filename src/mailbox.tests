@@ -6,7 +6,7 @@ import extra/mbox
 import ./flag_fields { flags_in }
 import ./model
 import ./names
-import ./samples { folder_data, from_gmail, mbox_of, separator }
+import ./samples { folder_data, from_gmail, mbox_of, separator, sequences, texts_from }
 
 with Fs, Disk, FileInfo, FileControl = FakeDisk.new()
 
@@ -22,8 +22,12 @@ fn batches_of(
   found
 }
 
+fn mail_in(contents: [u8], start: Size = 0) -> List<Mail> {
+  batches_of(contents, start).flat_map(batch => batch.mail)
+}
+
 fn texts_in(contents: Str, start: Size = 0) -> List<Text> {
-  batches_of(contents, start).flat_map(batch => batch.mail.map(mail => mail.bytes.utf8_lossy()))
+  mail_in(contents, start).map(mail => mail.bytes.utf8_lossy())
 }
 
 test "flag fields are taken from the header alone" {
@@ -38,13 +42,10 @@ test "flag fields are taken from the header alone" {
 }
 
 fn letters_of(contents: Str, start: Size = 0) -> List<Text> {
-  batches = batches_of(contents, start)
-  batches.flat_map(batch => batch.mail.map(mail => names.flag_letters(mail.flags)))
+  mail_in(contents, start).map(mail => names.flag_letters(mail.flags))
 }
 
-fn letters_in(messages: [Text]) -> List<Text> {
-  letters_of(mbox_of(messages.map(message => message[..])))
-}
+fn letters_in(messages: [Text]) -> List<Text> { letters_of(mbox_of(messages)) }
 
 test "every Thunderbird status gives just its own letters" {
   statuses = List.filled_by(0x10000, status => status)
@@ -92,7 +93,7 @@ test "whichever byte is in a status, it gives all of its flags or none, and spoi
     concat([separator, above, written, ":", value, ending, below, "To: b\n\n"])
   })
 
-  mail = batches_of(contents.join([])).flat_map(batch => batch.mail)
+  mail = mail_in(contents.join([]))
   for byte in 0..256 {
     is_kept = byte == '\r' and at < letters.size
     counts = "{letters} \t\r\n".bytes.has(u8(byte)) and not is_kept
@@ -170,17 +171,11 @@ fn outcome_of(message: Str) -> (Text, Text) {
 
 test "whatever lines a header has, it loses only flag fields, and they give its letters" {
   ending = each("\n", "\r\n")
-  var messages: List<Text> = [each("", "\u{feff}")]
-  for _ in 0..4 {
-    messages = messages.flat_map(above => HeaderLine.all.map(line => "{above}{line.text}{ending}"))
-  }
-
-  if each(true, false) {
-    for edit message in messages { message.add("{ending}X-UID: 1{ending}") }
-  }
-
+  lines = HeaderLine.all.map(line => "{line.text}{ending}")
+  body = if each(true, false) { "{ending}X-UID: 1{ending}" } else { "" }
+  messages = texts_from(lines, 4, above: each("", "\u{feff}"), below: body)
   contents = messages.map(message => "{separator}{message}{ending}").join("")
-  mail = batches_of(contents).flat_map(batch => batch.mail)
+  mail = mail_in(contents)
   expect mail.size == messages.size
   for i, message in messages {
     outcome = (mail[i].bytes.utf8_lossy(), names.flag_letters(mail[i].flags))
@@ -192,14 +187,8 @@ test "however each of a message's lines ends, none goes but a flag field's, or g
   lines: List<Text> = ["Status: R", "X-Keywords: $Forwarded ", "\t", "To: b", "Hello", ""].flat_map(
     line => ["\n", "\r\n", "\r\r\n", "\r"].map(ending => line + ending)
   )
-  var messages: List<Text> = [""]
-  for _ in 0..3 {
-    messages = messages.flat_map(above => lines.map(line => above + line))
-  }
-
-  last = each("", "Hello")
-  for edit message in messages { message.add("{last}\n") }
-  mail = batches_of(mbox_of(messages.map(message => message[..]))).flat_map(batch => batch.mail)
+  messages = texts_from(lines, 3, below: each("\n", "Hello\n"))
+  mail = mail_in(mbox_of(messages))
   for i, message in messages {
     kept = mail[i].bytes.utf8_lossy()
     for text in ["To: b", "Hello"] {
@@ -228,7 +217,7 @@ test "whichever byte of a header is damaged, it loses only flag fields" {
   })
 
   contents = messages.flat_map(message => concat([separator, message, "\n"]))
-  mail = batches_of(contents).flat_map(batch => batch.mail)
+  mail = mail_in(contents)
   expect mail.size == messages.size
   for i, message in messages { expect mail[i].bytes == model.without_flag_fields(message) }
 }
@@ -304,18 +293,14 @@ fn unquoted(lines: Str) -> Text {
 test "whatever lines a header has, a correct Content-Length only changes how its body is quoted" {
   ending = each("\n", "\r\n")
   choices = [">From a", ">>From a", ">Fromage", ">From : a", " >From a", "To: b", "Status: R", "b"]
-  var tops: List<Text> = [""]
-  for _ in 0..3 {
-    tops = tops.flat_map(above => choices.map(line => "{above}{line}{ending}"))
-  }
-
+  tops = texts_from(choices.map(line => "{line}{ending}"), 3)
   body = each("b\n", ">From c\n>>From d\n").replace("\n", ending)
   last = each("", "X-Status: F\n", ">From e\n").replace("\n", ending)
   is_correct = each(true, false)
   length = if is_correct { body.size } else { 999_999 }
   messages = tops.map(top => "{top}Content-Length: {length}{ending}{last}{ending}{body}")
   contents = messages.map(message => "{separator}{message}{ending}").join("")
-  mail = batches_of(contents).flat_map(batch => batch.mail)
+  mail = mail_in(contents)
   expect mail.size == messages.size
   for i, message in messages {
     plain = unquoted(message)
@@ -489,9 +474,9 @@ test "however a separator's date is written, it's read back, even on resuming" (
     contents.add("From {senders[(i + seconds).floor_mod(4)]} {date}{ending}To: b{ending}")
   }
 
-  mail = batches_of(contents).flat_map(batch => batch.mail)
+  mail = mail_in(contents)
   for i, (date, meant) in dates { expect (date, mail[i].received_at) == (date, some(meant)) }
-  expect batches_of(contents, half).flat_map(batch => batch.mail) == mail[dates.size / 2..]
+  expect mail_in(contents, half) == mail[dates.size / 2..]
 }
 
 // Lines that the header of a message from Gmail could have.
@@ -509,17 +494,11 @@ table GmailLine | text: Str {
 
 test "whatever lines a header has, only the first field of labels and its indented lines count" {
   ending = each("\n", "\r\n")
-  var messages: List<Text> = [each("", "\u{feff}")]
-  for _ in 0..4 {
-    messages = messages.flat_map(above => GmailLine.all.map(line => "{above}{line.text}{ending}"))
-  }
-
-  last = each("", "Bye{ending}")
-  for edit message in messages { message.add("{last}{ending}X-Gmail-Labels: Drafts{ending}") }
-  mail = batches_of(messages.map(message => from_gmail(1, message)).join(""))
-    .flat_map(batch => batch.mail)
-  elsewhere =
-    batches_of(mbox_of(messages.map(message => message[..]))).flat_map(batch => batch.mail)
+  lines = GmailLine.all.map(line => "{line.text}{ending}")
+  below = each("", "Bye{ending}") + "{ending}X-Gmail-Labels: Drafts{ending}"
+  messages = texts_from(lines, 4, each("", "\u{feff}"), below)
+  mail = mail_in(messages.map(message => from_gmail(1, message)).join(""))
+  elsewhere = mail_in(mbox_of(messages))
   for i, message in messages {
     header = message[..model.header_size(message)]
     expected = model.labels_in(header).map(list => model.letters_for_labels(list))
@@ -576,12 +555,7 @@ fn stored_as(lines: [StoredLine], ending: Str) -> Text {
 
 test "whatever lines a mailbox has, each is a separator by the rule or is in one message" {
   ending = each("\n", "\r\n")
-  var choices: List<List<StoredLine>> = [[:dated]]
-  for _ in 0..4 {
-    choices = choices.flat_map(above => StoredLine.all.map(line => above + [line]))
-  }
-
-  lines = choices.join([])
+  lines = sequences(StoredLine.all, 4).flat_map(sequence => [StoredLine.dated] + sequence)
   contents = stored_as([:dash], ending) + stored_as(lines, ending)
   found = texts_in(contents)
   expected = texts_among(lines, ending)
@@ -652,7 +626,7 @@ test "the usual limits are 1,000 messages and 16 MiB" {
 test "whatever the limits, batches have each message once, and reading can resume after any" {
   long = "To: e\n\n{"x".repeat(70_000)}\n"
   texts: List<Text> = ["To: a\n", folder_data, "To: a\n", "", "To: d\n\n\n", long]
-  contents = each("", "\n\n", mbox_of([folder_data])) + mbox_of(texts.map(text => text[..]))
+  contents = each("", "\n\n", mbox_of([folder_data])) + mbox_of(texts)
   limits = BatchLimits { messages: each(1..=7), bytes: each(1, 100, 200, 16 << 20) }
   var found = List<Text>()
   batches = batches_of(contents, limits: limits)

@@ -573,7 +573,7 @@ test "progress that has been cut short anywhere is refused, and left as it is" w
 test "progress with no checksum, as older builds saved it, is read and then gets one"
     with scenarios {
   texts = List.filled_by(3, i => "Subject: {i + 1}\n\nb\n")
-  with_mailbox(mbox_of(texts.map(text => text[..])), () => {
+  with_mailbox(mbox_of(texts), () => {
     write_file(
       "out/mbox2maildir.json",
       `{"conversions":[{"paths":["/mail/Inbox"],"stamp":{"seconds":1799312880,"pid":4242,`
@@ -875,7 +875,7 @@ test "a damaged mailbox is converted or refused, just as it's read whole" (
 test "a large batch survives any failure too" with scenarios {
   set_time_limit(120s)
   texts = List.filled_by(40, i => "Subject: {i}\n")
-  contents = mbox_of(texts.map(text => text[..]))
+  contents = mbox_of(texts)
   scenarios.run(main, autostart: false, files: [("in", contents)], () => {
     simulate(() => { _ = run_command("in out") })
     expect run_command("in out").exit_code == 0

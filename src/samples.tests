@@ -3,10 +3,27 @@ pub const separator = "From ann@example.org Thu Jan  2 03:04:05 2020\n"
 
 pub const folder_data = "X-IMAP: 1578 0000000003\nSubject: DON'T DELETE THIS MESSAGE -- FOLDER INTERNAL DATA\n\nNot mail.\n"
 
-pub fn mbox_of(messages: [Str]) -> Text {
+pub fn mbox_of(messages: [Text]) -> Text {
   messages.map(message => "{separator}{message}\n").join("")
 }
 
 pub fn from_gmail(number: Int, text: Str) -> Text {
   "From 16500000000000000{number.zero_pad(2)}@xxx Mon Jan 06 12:00:00 +0000 2020\n{text}\n"
 }
+
+// Every list of this length that can be made from the choices.
+pub fn sequences<T: Copy>(choices: [T], length: Size) -> List<List<T>> {
+  var found: List<List<T>> = [[]]
+  for _ in 0..length {
+    found = found.flat_map(start => choices.map(choice => start + [choice]))
+  }
+
+  found
+}
+
+// Every text that has this many of the pieces, with `above` before them and `below` after.
+pub fn texts_from(pieces: [Text], count: Size, above: Str = "", below: Str = "") -> List<Text> {
+  sequences(pieces, count).map(sequence => "{above}{sequence.join("")}{below}")
+}
+
+expect texts_from(["a", "b"], 2, "<", ">") == ["<aa>", "<ab>", "<ba>", "<bb>"]
