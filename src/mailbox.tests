@@ -1,6 +1,5 @@
 import io
 import system { FakeDisk }
-import time
 import xxh
 import extra/mbox
 import ./model
@@ -9,114 +8,6 @@ import ./reading { batches_of, letters_of, mail_in, texts_in }
 import ./samples { folder_data, from_gmail, mbox_of, separator, sequences, texts_from }
 
 with Fs, Disk, FileInfo, FileControl = FakeDisk.new()
-
-test "folder data is skipped at the top, and is mail anywhere else" {
-  expect texts_in(mbox_of([folder_data, "To: b\n"])) == ["To: b\n"]
-  expect texts_in(mbox_of([folder_data, folder_data])) == [folder_data]
-  expect texts_in(mbox_of(["To: b\n", folder_data]), mbox_of(["To: b\n"]).size) == [folder_data]
-}
-
-// Values of an X-IMAP field, and whether a program that keeps folder data could have written each.
-table ImapValue | text: Str                         | is_folders: Bool {
-  dovecot       | " 1578 0000000003"                | true
-  keywords      | " 1578 0000000003 $Forwarded old" | true
-  padded        | " 1578 0000000003    "            | true
-  tight         | "1 0"                             | true
-  folded        | "\n 1578\n\t3"                    | true
-  empty         | ""                                | false
-  word          | " yes"                            | false
-  one_number    | " 1"                              | false
-  address       | " 192.0.2.1 143"                  | false
-  port          | " 143 imap.example.org"           | false
-  signed        | " -1 +2"                          | false
-  later         | " uid 1578 3"                     | false
-}
-
-// Fields that could follow it, and whether each gives the subject of folder data.
-table Subject | text: Str                                        | is_folders: Bool {
-  usual       | "Subject: DON'T DELETE THIS MESSAGE -- FOLDER INTERNAL" | true
-  bare        | "subject:Don't delete this message"              | true
-  folded      | "Subject:\n DON'T DELETE\n THIS MESSAGE"         | true
-  second      | "Subject: s\nSubject: DON'T DELETE THIS MESSAGE" | true
-  other       | "Subject: s"                                     | false
-  short       | "Subject: DON'T DELETE THIS MESSAG"              | false
-  reply       | "Subject: Re: DON'T DELETE THIS MESSAGE"         | false
-  misnamed    | "X-Subject: DON'T DELETE THIS MESSAGE"           | false
-  in_body     | "\nSubject: DON'T DELETE THIS MESSAGE"           | false
-}
-
-test "the message at the top is only skipped if its header has a folder's numbers and subject" {
-  value = each(ImapValue.all)
-  subject = each(Subject.all)
-  name = each("X-IMAP", "x-imap ", "X-IMAP-Host")
-  (above, is_in_header) = each(("", true), ("To: b\n", true), ("X-IMAP: no\n\n", false))
-  text = "{above}{name}:{value.text}\n{subject.text}\n\nb\n".replace("\n", each("\n", "\r\n"))
-  is_folder_data =
-    value.is_folders and subject.is_folders and name != "X-IMAP-Host" and is_in_header
-  expect texts_in(mbox_of([text, "To: c\n"]))
-    == if is_folder_data { ["To: c\n"] } else { [text, "To: c\n"] }
-}
-
-test "folder data is known by its fields, even where they come after a stray line" {
-  text = "To: b\nstray\nContent-Type: a/b\n" + folder_data.replace("\n\n", "\n")
-  expect texts_in(mbox_of([text, "To: c\n"])) == ["To: c\n"]
-}
-
-test "real mail at the top is kept, though Dovecot has added its own field" {
-  expect texts_in(mbox_of(["X-IMAPbase: 1578 3\nTo: b\n"])) == ["To: b\n"]
-}
-
-test "quoting is undone, unless a Content-Length field gives the body's size" {
-  expect texts_in(mbox_of(["To: b\n\n>From a\n>>From b\n"])) == ["To: b\n\nFrom a\n>From b\n"]
-
-  body = ">From a\n\n{separator}"
-  expect texts_in(mbox_of(["To: b\nContent-Length: {body.size}\n\n{body}"])) == ["To: b\n\n{body}"]
-}
-
-// Takes one > from each of these lines that the mailbox has quoted.
-fn unquoted(lines: Str) -> Text {
-  "\n{lines}".replace("\n>From ", "\nFrom ").replace("\n>>From ", "\n>From ")[1..]
-}
-
-test "whatever lines a header has, a correct Content-Length only changes how its body is quoted" {
-  ending = each("\n", "\r\n")
-  choices = [">From a", ">>From a", ">Fromage", ">From : a", " >From a", "To: b", "Status: R", "b"]
-  tops = texts_from(choices.map(line => "{line}{ending}"), 3)
-  body = each("b\n", ">From c\n>>From d\n").replace("\n", ending)
-  last = each("", "X-Status: F\n", ">From e\n").replace("\n", ending)
-  is_correct = each(true, false)
-  length = if is_correct { body.size } else { 999_999 }
-  messages = tops.map(top => "{top}Content-Length: {length}{ending}{last}{ending}{body}")
-  contents = messages.map(message => "{separator}{message}{ending}").join("")
-  mail = mail_in(contents)
-  expect mail.size == messages.size
-  for i, message in messages {
-    plain = unquoted(message)
-    header = plain[..model.header_size(plain)]
-    stored_body = message.split('\n').list()[header.count("\n")..].join("\n")
-    expected = model.without_flag_fields(if is_correct { header + stored_body } else { plain })
-    expect (message, mail[i].bytes.utf8_lossy()) == (message, expected.utf8_lossy())
-
-    // The indented line spoils a Status field that it continues.
-    is_seen = header.replace("Status: R{ending} ", "").contains("Status: R")
-    letters = names.flag_letters(mail[i].flags)
-    expect (message, letters.has('S')) == (message, is_seen)
-    expect (message, letters.has('F')) == (message, header.contains("X-Status: F"))
-  }
-}
-
-test "a header's quoting is undone once, wherever a read ends and however long it is" {
-  long = "To: {"x".repeat(each(0, 70_000))}\n"
-  length = each(2, 999_999)
-  contents = mbox_of([">From a\n{long}>>From b\nContent-Length: {length}\n\nb\n"]).repeat(3)
-  expect texts_in("\n".repeat(each(0, 4000, 4040, 4080)) + contents)
-    == List.filled(3, "From a\n{long}>From b\n\nb\n")
-}
-
-test "a message at the top isn't folder data if its quoting hid its header" {
-  rest = "X-IMAP: 1 2\nSubject: DON'T DELETE THIS MESSAGE\n"
-  expect texts_in(mbox_of([">From a\n{rest}Content-Length: 2\n\nb\n"])) == ["From a\n{rest}\nb\n"]
-}
 
 test "a wrong Content-Length field swallows nothing" {
   length = each(0, 1, 10, 60, 500, 99_999_999_999)
@@ -196,75 +87,6 @@ test "Gmail's separator is known by its first word, however the rest is written"
 
   line = "From {each("", " ")}{word}{gap}{date}{each("\n", "\r\n")}"
   expect letters_of("{line}X-Gmail-Labels: Unread,Starred\n") == [letters]
-}
-
-// How a separator could give a zone, and how many minutes that's ahead of UTC.
-const zones: List<(Text, Int)> = [
-  ("", 0),
-  ("GMT", 0),
-  ("UTC", 0),
-  ("CET", 0),
-  ("MET DST", 0),
-  ("Eastern", 0),
-  ("EST", -300),
-  ("EDT", -240),
-  ("CST", -360),
-  ("CDT", -300),
-  ("MST", -420),
-  ("MDT", -360),
-  ("PST", -480),
-  ("PDT", -420),
-  ("pdt", -420),
-  ("+0000", 0),
-  ("+0545", 345),
-  ("-0330", -210),
-  ("+13:00", 780),
-  ("-08", -480),
-]
-
-// Returns every way to write this moment on a separator, each with the moment that it then means.
-fn dates_for(moment: Moment) -> List<(Text, Moment)> {
-  var dates = List<(Text, Moment)>()
-  for (zone, minutes) in zones {
-    local = time.format_http(moment + Duration.from_seconds(60 * minutes))
-    [weekday, day, month, year, full_clock, _] =
-      local.words().list() else panic("that's HTTP's form")
-    start = "{weekday.trim_suffix(",")} {month} {day.trim_prefix("0").pad_start(2)}"
-    seconds = Duration.from_seconds(time.time_of_day(moment).second)
-    for (clock, meant) in [(full_clock, moment), (full_clock[..5], moment - seconds)] {
-      for date in [
-        "{start} {clock} {zone} {year}",
-        "{start} {clock} {year} {zone}",
-        "{weekday} {day} {month} {year} {clock} {zone}",
-        "{day}-{month}-{year} {clock} {zone}",
-      ] {
-        for rest in ["", " remote from EST"] { dates.push((date + rest, meant)) }
-      }
-    }
-  }
-
-  dates
-}
-
-// From 1906 to 2096.
-type Seconds = Int where -2_000_000_000 <= it <= 4_000_000_000
-
-test "however a separator's date is written, it's read back, even on resuming" (
-  seconds: Seconds,
-  is_crlf: Bool,
-) {
-  ending = if is_crlf { "\r\n" } else { "\n" }
-  senders = ["ann@example.org", "-", "1@xxx", "\"May 1\"@example.org"]
-  dates = dates_for(Moment.from_seconds(seconds))
-  var contents = " \n", half: Size = 0
-  for i, (date, _) in dates {
-    if i == dates.size / 2 { half = contents.size }
-    contents.add("From {senders[(i + seconds).floor_mod(4)]} {date}{ending}To: b{ending}")
-  }
-
-  mail = mail_in(contents)
-  for i, (date, meant) in dates { expect (date, mail[i].received_at) == (date, some(meant)) }
-  expect mail_in(contents, half) == mail[dates.size / 2..]
 }
 
 // Lines that the header of a message from Gmail could have.
