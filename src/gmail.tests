@@ -1,7 +1,11 @@
 import codec
+import system { FakeDisk }
 import ./model
 import ./names
-import ./samples { texts_from }
+import ./reading { letters_of, mail_in }
+import ./samples { Separator, from_gmail, mbox_of, texts_from }
+
+with Fs, Disk, FileInfo, FileControl = FakeDisk.new()
 
 fn letters_for(value: [u8]) -> Text {
   names.flag_letters(mbox.Flags { standard: flags_for(value) })
@@ -52,5 +56,67 @@ test "any six pieces of a list give the letters that a model does" {
   start = pieces[each(0..pieces.size)] + pieces[each(0..pieces.size)]
   for list in texts_from(pieces, 4, above: start) {
     expect (list, letters_for(list)) == (list, model.letters_for_labels(list))
+  }
+}
+
+test "a message's own separator alone decides whether its labels count, even on resuming" {
+  own = each(Separator.all)
+  other = each(Separator.mutt, :gmail)
+  text = "X-Gmail-Labels: Starred\nX-Status: A\n\n"
+  (first, second) = ("{other.text}\n{text}", "{own.text}\n{text}")
+  letters: List<Text> = [other, own].map(line => if line is :gmail | :undated { "FS" } else { "R" })
+  expect letters_of(first + second) == letters
+  expect letters_of(first + second, first.size) == letters[1..]
+}
+
+test "Gmail's separator is known by its first word, however the rest is written" {
+  (word, letters) = each(
+    ("1@xxx", "F"),
+    ("{"9".repeat(5000)}@xxx", "F"),
+    ("1@XXX", ""),
+    ("<1@xxx>", ""),
+    ("- 1@xxx", ""),
+    ("ann 1@xxx", ""),
+  )
+
+  gap = each(" ", "  ", "\t")
+  date = each(
+    "Mon Jan 06 12:00:00 +0000 2020",
+    "Jan 06 12:00:00 2020",
+    "06-Jan-2020 12:00:00 +0000",
+    "12:00 2020",
+    "x Mon Feb 31 12:00:00 2020 remote from y",
+  )
+
+  line = "From {each("", " ")}{word}{gap}{date}{each("\n", "\r\n")}"
+  expect letters_of("{line}X-Gmail-Labels: Unread,Starred\n") == [letters]
+}
+
+// Lines that the header of a message from Gmail could have.
+table GmailLine | text: Str {
+  unread        | "X-Gmail-Labels: Unread"
+  starred       | "x-GMAIL-labels \t:Starred,"
+  near_miss     | "X-Gmail-Labels-Old: Draft"
+  indented      | "\tTrash"
+  inner         | " X-Gmail-Labels: Draft"
+  status        | "X-Status: A"
+  content       | "Content-Type: a/b; charset=utf-16"
+  stray         | "a,Draft"
+  empty         | ""
+}
+
+test "whatever lines a header has, only the first field of labels and its indented lines count" {
+  ending = each("\n", "\r\n")
+  lines = GmailLine.all.map(line => "{line.text}{ending}")
+  below = each("", "Bye{ending}") + "{ending}X-Gmail-Labels: Drafts{ending}"
+  messages = texts_from(lines, 4, each("", "\u{feff}"), below)
+  mail = mail_in(messages.map(message => from_gmail(1, message)).join(""))
+  elsewhere = mail_in(mbox_of(messages))
+  for i, message in messages {
+    header = message[..model.header_size(message)]
+    expected = model.labels_in(header).map(list => model.letters_for_labels(list))
+      else names.flag_letters(elsewhere[i].flags)
+    expect (message, names.flag_letters(mail[i].flags)) == (message, expected)
+    expect mail[i].bytes == elsewhere[i].bytes
   }
 }

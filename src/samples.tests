@@ -1,4 +1,4 @@
-// Mailboxes that the tests share.
+// Mail that the tests share, and ways to make more.
 pub const separator = "From ann@example.org Thu Jan  2 03:04:05 2020\n"
 
 pub const folder_data = "X-IMAP: 1578 0000000003\nSubject: DON'T DELETE THIS MESSAGE -- FOLDER INTERNAL DATA\n\nNot mail.\n"
@@ -9,6 +9,24 @@ pub fn mbox_of(messages: [Text]) -> Text {
 
 pub fn from_gmail(number: Int, text: Str) -> Text {
   "From 16500000000000000{number.zero_pad(2)}@xxx Mon Jan 06 12:00:00 +0000 2020\n{text}\n"
+}
+
+// Separator lines, and whether the programs that write each also write Content-Length.
+pub table Separator | text: Str                                       | is_trusted: Bool {
+  mutt              | "From ann@example.org Thu Jan  2 03:04:05 2020" | true
+  address           | "From bob@example.org"                          | true
+  dashed            | "From -x Thu Jan  2 03:04:05 2020"              | true
+  later_dash        | "From ann - Thu Jan  2 03:04:05 2020"           | true
+  no_digits         | "From @xxx Thu Jan  2 03:04:05 2020"            | true
+  letter            | "From 1a@xxx Thu Jan  2 03:04:05 2020"          | true
+  domain            | "From 1@xxx.org Thu Jan  2 03:04:05 2020"       | true
+  thunderbird       | "From - Mon Mar 04 10:00:00 2019"               | false
+  dash              | "From -"                                        | false
+  spaced            | "From  -\tx"                                    | false
+  nothing           | "From "                                         | false
+  blank             | "From  "                                        | false
+  gmail             | "From 16500001@xxx Mon Jan 06 12:00:00 +0000 2020" | false
+  undated           | "From 1@xxx"                                    | false
 }
 
 // Every list of this length that can be made from the choices.
