@@ -10,8 +10,9 @@ import server/scenarios {
 import ./failures { changed_advice }
 import ./model
 import ./progress { Progress }
-import ./samples { folder_data, from_gmail, mbox_of, separator }
+import ./samples { folder_data, from_gmail, from_thunderbird, mbox_of, separator }
 import ./seal
+import ./stored { Stored, stored_in }
 
 // With batches this small, a few messages are enough to fill several.
 pub fn main_in_pairs() -> u8 { run(BatchLimits { messages: 2 }) }
@@ -19,9 +20,6 @@ pub fn main_in_pairs() -> u8 { run(BatchLimits { messages: 2 }) }
 fn with_mailbox(contents: [u8], scene: fn()) {
   scenarios.run(main_in_pairs, autostart: false, files: [("in", contents)], scene)
 }
-
-// What a mail program sees of a file.
-data Stored { folder: Text, letters: Text, text: Text }
 
 fn paths_in(folder: Str) -> List<Text> {
   main_host().edit_disk(disk => disk.files.keys()).filter(path => path.starts_with("out/{folder}/"))
@@ -32,12 +30,7 @@ fn message_paths() -> List<Text> {
   (paths_in("new") + paths_in("cur")).sorted_by(path => path["out/new/".size..])
 }
 
-fn stored() -> List<Stored> {
-  message_paths().map(path => {
-    letters = path.cut_text(":2,").1 else panic("{path} has no info suffix")
-    Stored { folder: path[4..7], letters, text: read_file(path) else panic("{path} is listed") }
-  })
-}
+fn delivered() -> List<Stored> { stored_in("out").filter(file => file.folder != "tmp") }
 
 const sample = mbox_of([
   folder_data,
@@ -63,7 +56,7 @@ fn failure(message: Str) -> CommandResult {
 test "each message gets a file, even one that's the same as another" with scenarios {
   scenarios.run(main, autostart: false, files: [("in", sample)], () => {
     expect run_command("in out") == CommandResult { stdout: "5 messages written\n" }
-    expect stored() == sample_files
+    expect delivered() == sample_files
     expect paths_in("tmp") == []
     expect read_file("in") == sample
   })
@@ -72,7 +65,7 @@ test "each message gets a file, even one that's the same as another" with scenar
 test "a mailbox with no mail gives an empty maildir" with scenarios {
   with_mailbox(each("", "\n", mbox_of([folder_data])), () => {
     expect run_command("in out") == CommandResult { stdout: "0 messages written\n" }
-    expect stored() == []
+    expect delivered() == []
     expect main_host().edit_disk(disk => ["tmp", "new", "cur"].all(f => disk.is_folder("out/{f}")))
   })
 }
@@ -81,7 +74,7 @@ test "mail at the top isn't lost because its sender added an X-IMAP field" with 
   text = "From: boss@example.org\nSubject: Contract\nX-IMAP: imap.example.org\n\nPlease sign.\n"
   with_mailbox(mbox_of([text]), () => {
     expect run_command("in out") == CommandResult { stdout: "1 message written\n" }
-    expect stored() == [Stored { folder: "new", letters: "", text }]
+    expect delivered() == [Stored { folder: "new", letters: "", text }]
   })
 }
 
@@ -99,7 +92,7 @@ test "a folder's numbers at the top make folder data only with its subject" with
 
   with_mailbox(top + mbox_of([next]), () => {
     expect run_command("in out") == CommandResult { stdout }
-    expect stored().map(file => file.text) == texts
+    expect delivered().map(file => file.text) == texts
   })
 }
 
@@ -116,7 +109,7 @@ test "a sender's words in Status and X-Status give no flags" with scenarios {
   text = "Subject: s\n\nb\n"
   with_mailbox(cases.map(((fields, _, _)) => mbox_of([fields + text])).join(""), () => {
     expect run_command("in out") == CommandResult { stdout: "6 messages written\n" }
-    expect stored() == cases.map(((_, folder, letters)) => Stored { folder, letters, text })
+    expect delivered() == cases.map(((_, folder, letters)) => Stored { folder, letters, text })
   })
 }
 
@@ -126,7 +119,7 @@ test "mail whose lines end in CR alone isn't taken for a flag field" with scenar
   double = "Subject: Double\r\n\r\nHello.\r\n"
   with_mailbox(mbox_of([hi, mixed, "Status: RO\r\r\n{double}"]), () => {
     expect run_command("in out") == CommandResult { stdout: "3 messages written\n" }
-    expect stored() == [
+    expect delivered() == [
       Stored { folder: "new", letters: "", text: hi },
       Stored { folder: "new", letters: "", text: mixed },
       Stored { folder: "cur", letters: "S", text: double },
@@ -151,7 +144,7 @@ test "a body with no blank line before it keeps the fields that it mentions" wit
   contents = cases.map(((above, field, below, _)) => mbox_of([above + field + below])).join("")
   with_mailbox(contents, () => {
     expect run_command("in out") == CommandResult { stdout: "5 messages written\n" }
-    expect stored() == cases.map(((above, _, below, letters)) => {
+    expect delivered() == cases.map(((above, _, below, letters)) => {
       Stored {
         folder: if letters.is_empty() { "new" } else { "cur" },
         letters,
@@ -169,13 +162,8 @@ test "there's one warning about keywords that are left out" with scenarios {
       stderr: "mbox2maildir: keywords such as work have no maildir flag, and are left out\n",
     }
 
-    expect stored() == List.filled(3, Stored { folder: "cur", letters: "P", text: "To: b\n" })
+    expect delivered() == List.filled(3, Stored { folder: "cur", letters: "P", text: "To: b\n" })
   })
-}
-
-// A message as Thunderbird stores it. `rest` is what's left without these two fields.
-fn from_thunderbird(status: Str, rest: Str, status2: Str = "00000000") -> Text {
-  "From - Mon Mar 04 10:00:00 2019\nX-Mozilla-Status: {status}\nX-Mozilla-Status2: {status2}\n{rest}\n"
 }
 
 test "mail that was forwarded in Thunderbird has P" with scenarios {
@@ -192,7 +180,7 @@ test "mail that was forwarded in Thunderbird has P" with scenarios {
   with_mailbox(from_thunderbird(status, text), () => {
     expect run_command("in out") == CommandResult { stdout: "1 message written\n" }
     expect run_command("in out") == CommandResult { stdout: "0 messages written\n" }
-    expect stored() == [Stored { folder: "cur", letters, text }]
+    expect delivered() == [Stored { folder: "cur", letters, text }]
   })
 }
 
@@ -204,7 +192,7 @@ test "the forwarded bit and the keyword together give one P" with scenarios {
       stderr: "mbox2maildir: keywords such as \"$label1\" have no maildir flag, and are left out\n",
     }
 
-    expect stored() == [Stored { folder: "cur", letters: "PS", text }]
+    expect delivered() == [Stored { folder: "cur", letters: "PS", text }]
   })
 }
 
@@ -221,7 +209,7 @@ test "the second status field, a line in the body and a value that isn't a numbe
     + from_thunderbird("zzzz", texts[2])
   with_mailbox(contents, () => {
     expect run_command("in out") == CommandResult { stdout: "3 messages written\n" }
-    expect stored() == texts.map(text => Stored { folder: "new", letters: "", text })
+    expect delivered() == texts.map(text => Stored { folder: "new", letters: "", text })
   })
 }
 
@@ -232,7 +220,7 @@ test "the forwarded bit is read in either case, folded or not, and with CR LF" w
     + "{from_line}X-Mozilla-Status:\r\n 1001\r\n{texts[1]}\r\n"
   with_mailbox(contents, () => {
     expect run_command("in out") == CommandResult { stdout: "2 messages written\n" }
-    expect stored() == texts.map(text => Stored { folder: "cur", letters: "PS", text })
+    expect delivered() == texts.map(text => Stored { folder: "cur", letters: "PS", text })
   })
 }
 
@@ -247,7 +235,7 @@ test "a sender's Content-Length doesn't merge Thunderbird's messages" with scena
 
   with_mailbox(contents, () => {
     expect run_command("in out") == CommandResult { stdout: "3 messages written\n" }
-    expect stored() == [
+    expect delivered() == [
       Stored { folder: "cur", letters: "ST", text: "Subject: one\n\nfirst\n" },
       Stored { folder: "new", letters: "", text: "Subject: two\n\nsecond\n" },
       Stored { folder: "cur", letters: "S", text: "Subject: three\n\nthird\n" },
@@ -263,7 +251,7 @@ test "Content-Length is ignored under Gmail's separators, and trusted under othe
     + mbox_of(["Subject: outer\nContent-Length: 75\n\n{body}", "Subject: last\n\nb\n"])
   with_mailbox(contents, () => {
     expect run_command("in out") == CommandResult { stdout: "5 messages written\n" }
-    expect stored().map(file => file.text) == [
+    expect delivered().map(file => file.text) == [
       "Subject: one\n\nFrom me\n",
       "Subject: two\n\nb\n",
       "Subject: three\n\nb\n",
@@ -284,7 +272,7 @@ test "mail that was delivered twice keeps its flags, with a Content-Length or wi
 
   with_mailbox(contents, () => {
     expect run_command("in out") == CommandResult { stdout: "2 messages written\n" }
-    expect stored() == [
+    expect delivered() == [
       Stored { folder: "cur", letters: "FPS", text: "{first}Subject: twice\n\n>From me\n" },
       Stored { folder: "cur", letters: "S", text: "{first}Subject: plain\n\nFrom me\n" },
     ]
@@ -304,7 +292,7 @@ fn expect_takeout(cases: [(Str, Str, Str)], ending: Str = "\n") {
 
   with_mailbox(contents, () => {
     expect run_command("in out") == CommandResult { stdout: "{cases.size} messages written\n" }
-    expect stored() == files
+    expect delivered() == files
   })
 }
 
@@ -374,7 +362,7 @@ test "body lines that only look like separators stay in their message" with scen
     + "We are open\nFrom 10:00 until noon in 2020\nas usual.\n"
   with_mailbox(mbox_of([text]), () => {
     expect run_command("in out") == CommandResult { stdout: "1 message written\n" }
-    expect stored() == [Stored { folder: "new", letters: "", text }]
+    expect delivered() == [Stored { folder: "new", letters: "", text }]
   })
 }
 
@@ -383,7 +371,7 @@ test "a separator needs only a date or a header after it" with scenarios {
     + "From \nSubject: 3\n\nb\n\nFrom root\nSubject: still 3\n\n{separator}\nNo header.\n\n"
   with_mailbox(contents, () => {
     expect run_command("in out") == CommandResult { stdout: "4 messages written\n" }
-    expect stored().map(file => file.text) == [
+    expect delivered().map(file => file.text) == [
       "Subject: 1\n\nb\n",
       "Subject: 2\n\nb\n",
       "Subject: 3\n\nb\n\nFrom root\nSubject: still 3\n",
@@ -409,13 +397,13 @@ test "separators, headers and labels each have their own rule for a field, in a 
 
   with_mailbox(contents, () => {
     expect run_command("in out") == CommandResult { stdout: "3 messages written\n" }
-    expect stored() == files
+    expect delivered() == files
 
     added = "Subject: added\n\nb\n"
     write_file("copy", contents + mbox_of([added]))
     expect run_command("copy out") == CommandResult { stdout: "1 message written\n" }
-    expect stored().size == 4
-    expect stored().filter(file => file != Stored { folder: "new", letters: "", text: added })
+    expect delivered().size == 4
+    expect delivered().filter(file => file != Stored { folder: "new", letters: "", text: added })
       == files
   })
 }
@@ -448,7 +436,7 @@ test "a finished conversion isn't repeated, even for mail that has since been de
     expect run_command("in out").exit_code == 0
     scenarios.remove_file(paths_in("new").sorted()[0])
     expect run_command("./in out") == CommandResult { stdout: "0 messages written\n" }
-    expect stored() == sample_files[1..]
+    expect delivered() == sample_files[1..]
   })
 }
 
@@ -458,7 +446,7 @@ test "two mailboxes can share a maildir" with scenarios {
     expect run_command("in out").stdout == "5 messages written\n"
     expect run_command("other out").stdout == "1 message written\n"
     expect run_command("in out").stdout == "0 messages written\n"
-    expect stored().size == 6
+    expect delivered().size == 6
   })
 }
 
@@ -469,7 +457,7 @@ test "a mailbox that has been moved isn't converted again, even if it then chang
     expect run_command("moved out") == CommandResult { stdout: "0 messages written\n" }
     write_file("moved", sample.replace("Status: O", "Status: RO"))
     expect run_command("moved out") == failure("moved: {changed_advice}")
-    expect stored() == sample_files
+    expect delivered() == sample_files
   })
 }
 
@@ -481,7 +469,7 @@ test "mail that arrives after any interruption is converted with the rest" with 
 
     expect run_command("in out").exit_code == 0
     expect run_command("in out") == CommandResult { stdout: "0 messages written\n" }
-    expect stored() == sample_files + [Stored { folder: "new", letters: "", text: "To: b\n" }]
+    expect delivered() == sample_files + [Stored { folder: "new", letters: "", text: "To: b\n" }]
   })
 }
 
@@ -499,7 +487,7 @@ test "a mailbox that has been rewritten, cut or continued in mid-message is refu
       ),
     )
     expect run_command("in out") == failure("in: {changed_advice}")
-    expect stored() == sample_files
+    expect delivered() == sample_files
   })
 }
 
@@ -510,7 +498,7 @@ test "a mailbox that's cut off gives half a message, and the whole one is then r
     expect run_command("in out") == CommandResult { stdout: "1 message written\n" }
     write_file("whole", mbox_of(["{half}lo.\n", "Subject: next\n\nb\n"]))
     expect run_command("whole out") == failure("whole: {changed_advice}")
-    expect stored() == [Stored { folder: "new", letters: "", text: half }]
+    expect delivered() == [Stored { folder: "new", letters: "", text: half }]
   })
 }
 
@@ -519,14 +507,14 @@ test "a mailbox that's replaced during a run is reported, and what was written s
   with_mailbox(sample, () => {
     write_file("compacted", mbox_of(["To: new\n"]))
     process = scenarios.start_command("in out")
-    while stored().is_empty() { wait(1ms) }
+    while delivered().is_empty() { wait(1ms) }
     main_host().run_function(() => io.rename("compacted", "in", durable: false))
 
     expect process.wait_for_exit(10s) == 1
     expect process.stdout() == ""
     expect process.stderr() == "mbox2maildir: in: it has changed since it was read\n"
     expect run_command("in out") == failure("in: {changed_advice}")
-    expect stored() == sample_files
+    expect delivered() == sample_files
   })
 }
 
@@ -536,7 +524,7 @@ test "a file that wasn't a mailbox leaves no trace, and can be mended" with scen
     expect not main_host().edit_disk(disk => disk.is_folder("out"))
     write_file("in", sample)
     expect run_command("in out").exit_code == 0
-    expect stored() == sample_files
+    expect delivered() == sample_files
   })
 }
 
@@ -551,7 +539,7 @@ test "damaged progress stops the conversion, which could otherwise repeat mail" 
     write_file("out/mbox2maildir.json", damaged)
     result = run_command("in out")
     expect result.exit_code == 1 and result.stderr.contains("the progress is damaged")
-    expect stored() == []
+    expect delivered() == []
     expect read_file("out/mbox2maildir.json") == damaged
   })
 }
@@ -566,7 +554,7 @@ test "progress that has been cut short anywhere is refused, and left as it is" w
       expect read_file("out/mbox2maildir.json") == saved[..size]
     }
 
-    expect stored() == sample_files
+    expect delivered() == sample_files
   })
 }
 
@@ -582,7 +570,7 @@ test "progress with no checksum, as older builds saved it, is read and then gets
     )
     write_file("out/new/1799312880.P4242R5f0c39a1e7b2d846Q0000001.myhost:2,", texts[0])
     expect run_command("in out") == CommandResult { stdout: "2 messages written\n" }
-    expect stored().map(file => file.text) == texts
+    expect delivered().map(file => file.text) == texts
 
     saved = read_file("out/mbox2maildir.json") else panic("the run saved it")
     write_file("out/mbox2maildir.json", saved.replace(`"offset":183`, `"offset":122`))
@@ -596,7 +584,7 @@ test "a mailbox that's inside its maildir isn't changed" with scenarios {
   scenarios.run(main_in_pairs, autostart: false, files: [(path, sample)], () => {
     is_in_the_way = path == "out/mbox2maildir.json"
     expect run_command("{path} out").exit_code == if is_in_the_way { 1 } else { 0 }
-    expect stored() == if is_in_the_way { [] } else { sample_files }
+    expect delivered() == if is_in_the_way { [] } else { sample_files }
     expect read_file(path) == sample
   })
 }
@@ -606,13 +594,13 @@ test "whatever fails, each message ends up in exactly one file" with scenarios {
     simulate(
       () => for _ in 0..2 {
         _ = run_command("in out")
-        expect stored().all(file => sample_files.has(file))
+        expect delivered().all(file => sample_files.has(file))
       }
     )
 
     expect run_command("in out").exit_code == 0
     power_loss()
-    expect stored() == sample_files
+    expect delivered() == sample_files
     expect paths_in("tmp") == []
     expect read_file("in") == sample
   })
@@ -630,7 +618,7 @@ test "two runs at once write each message once" with scenarios {
 
     if operation == 200 { expect second is none }  // So no operation was left out.
     expect first.exit_code == 0 and (second?.exit_code else 0) == 0
-    expect stored() == sample_files
+    expect delivered() == sample_files
   })
 }
 
@@ -668,7 +656,7 @@ test "however and whenever a file is refiled during a resumed run, it isn't writ
 
     if operation == 150 { expect refiled is none }  // So no operation was left out.
     expect result.exit_code == 0 and result.stdout == "0 messages written\n"
-    expect stored().map(file => file.text) == ["To: b\n"]
+    expect delivered().map(file => file.text) == ["To: b\n"]
   })
 }
 
@@ -694,7 +682,7 @@ test "only a resumed run waits for other mail to stop arriving" with scenarios {
     expect process.wait_for_exit(10s) == 0
     expect process.stderr()
       == if is_resumed { "mbox2maildir: waiting for the maildir to stop changing\n" } else { "" }
-    expect stored().filter(file => file.text != "To: z\n") == sample_files
+    expect delivered().filter(file => file.text != "To: z\n") == sample_files
   })
 }
 
@@ -816,7 +804,7 @@ test "matches a simple model" (messages: List<Drawn>, is_crlf: Bool) with scenar
 
   with_mailbox(contents, () => {
     expect run_command("in out").exit_code == 0
-    expect stored() == messages.map(message => message.expected(ending))
+    expect delivered() == messages.map(message => message.expected(ending))
   })
 }
 
@@ -880,6 +868,6 @@ test "a large batch survives any failure too" with scenarios {
     simulate(() => { _ = run_command("in out") })
     expect run_command("in out").exit_code == 0
     power_loss()
-    expect stored().map(file => file.text) == texts
+    expect delivered().map(file => file.text) == texts
   })
 }

@@ -11,6 +11,11 @@ pub fn from_gmail(number: Int, text: Str) -> Text {
   "From 16500000000000000{number.zero_pad(2)}@xxx Mon Jan 06 12:00:00 +0000 2020\n{text}\n"
 }
 
+// A message as Thunderbird stores it. `rest` is what's left without these two fields.
+pub fn from_thunderbird(status: Str, rest: Str, status2: Str = "00000000") -> Text {
+  "From - Mon Mar 04 10:00:00 2019\nX-Mozilla-Status: {status}\nX-Mozilla-Status2: {status2}\n{rest}\n"
+}
+
 // Separator lines, and whether the programs that write each also write Content-Length.
 pub table Separator | text: Str                                       | is_trusted: Bool {
   mutt              | "From ann@example.org Thu Jan  2 03:04:05 2020" | true

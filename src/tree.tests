@@ -6,7 +6,8 @@ import system
 import server/scenarios { CommandResult, main_host, power_loss, read_file, run_command, write_file }
 import ./failures { changed_advice }
 import ./main
-import ./samples { folder_data, from_gmail, mbox_of }
+import ./samples { folder_data, from_gmail, from_thunderbird, mbox_of }
+import ./stored { stored_in }
 
 const command = "--tree Mail Maildir"
 const index = "// <!-- <mdb:mork:z v=\"1.4\"/> -->\n"
@@ -18,22 +19,18 @@ fn with_files(files: [(Str, Text)], scene: fn()) {
   })
 }
 
-// A message as Thunderbird stores it.
 fn mail(subject: Str, status: Str = "0000") -> Text {
-  "From - Mon Mar 04 10:00:00 2019\nX-Mozilla-Status: {status}\nSubject: {subject}\n\nb\n\n"
+  from_thunderbird(status, "Subject: {subject}\n\nb\n")
 }
 
 fn lines(all: [Str]) -> Text { all.map(line => "{line}\n").join("") }
 
 // Returns a line for each file in new, cur or tmp, with its folder, its letters and its subject.
-fn stored() -> List<Text> {
-  paths = main_host().edit_disk(disk => disk.files.keys())
-  paths
-    .filter_map(path => {
-      (folder, name) = (try path.strip_prefix("Maildir/")).cut_last('/')
-      letters = try (try name).cut_text(":2,").1
-      text = read_file(path) else panic("{path} is listed")
-      "{folder} [{letters}] {text.trim_prefix("Subject: ").trim_suffix("\n\nb\n")}"
+fn subjects() -> List<Text> {
+  stored_in("Maildir")
+    .map(file => {
+      subject = file.text.trim_prefix("Subject: ").trim_suffix("\n\nb\n")
+      "{file.folder} [{file.letters}] {subject}"
     })
     .sorted()
 }
@@ -103,7 +100,7 @@ test "a Thunderbird profile is converted, and later runs write only what's new" 
       stderr: warning,
     }
 
-    expect stored() == [
+    expect subjects() == [
       ".INBOX.Receipts/new [] receipt",
       ".Sent/cur [S] sent",
       ".Work.Clients/cur [FS] client",
@@ -148,7 +145,7 @@ test "a Thunderbird profile is converted, and later runs write only what's new" 
       stderr: warning + "mbox2maildir: Mail/Sent: {changed_advice}\n",
     }
 
-    expect stored().size == 9
+    expect subjects().size == 9
   })
 }
 
@@ -158,7 +155,7 @@ test "in a tree too, labels count only in a header under Gmail's separator" with
   mutt = "X-Gmail-Labels: Unread,Trash\nSubject: mutt"
   body = "body\n\nX-Gmail-Labels: Opened,Starred\n"
   added = "X-Gmail-Labels: Inbox,Opened,Starred\nSubject: added"
-  contents = "From - Mon Mar 04 10:00:00 2019\nX-Mozilla-Status: 0000\n{thunderbird}\n\nb\n\n"
+  contents = from_thunderbird("0000", "{thunderbird}\n\nb\n")
     + mbox_of(["Status: RO\n{mutt}\n\nb\n"])
     + from_gmail(20, "Subject: {body}")
   files: List<Text> = [
@@ -171,14 +168,14 @@ test "in a tree too, labels count only in a header under Gmail's separator" with
       stdout: lines(["All mail.mbox -> .All mail: 3 messages written", "3 messages written"]),
     }
 
-    expect stored() == files
+    expect subjects() == files
 
     write_file(path, contents + from_gmail(21, "{added}\n\nb\n"))
     expect run_command(command) == CommandResult {
       stdout: lines(["All mail.mbox -> .All mail: 1 message written", "1 message written"]),
     }
 
-    expect stored() == [".All mail/cur [FS] {added}"] + files
+    expect subjects() == [".All mail/cur [FS] {added}"] + files
   })
 }
 
@@ -197,7 +194,7 @@ test "in a tree too, forwarded mail from Gmail keeps its P, and old Mac mail its
         stdout: "Inbox -> .: {count} written\nOld -> .Old: {count} written\n{sum} written\n",
       }
 
-      expect stored() == [".Old/new [] {hi}", "cur [P] {labels}Subject: sent on"]
+      expect subjects() == [".Old/new [] {hi}", "cur [P] {labels}Subject: sent on"]
     }
   })
 }
@@ -224,7 +221,7 @@ test "identical mailboxes each get their own files, under Dovecot's names" with 
     }
 
     subfolders = [".&U,BTFw-", ".Entw&APw-rfe", ".R&-D", ".example_org.2019_q1", ".lists.Inbox"]
-    expect stored() == subfolders.map(place => "{place}/new [] same")
+    expect subjects() == subfolders.map(place => "{place}/new [] same")
     expect is_maildir("Maildir")
   })
 }
@@ -244,7 +241,7 @@ test "a tree carries on what was converted alone, even if it has moved" with sce
       expect result.exit_code == 1
       expect result.stdout == "inbox.mbox -> .: 1 message written\n1 message written\n"
       expect result.stderr.starts_with("mbox2maildir: Moved/Broken: it has an index, but")
-      expect stored() == ["new [] one", "new [] two"] and not is_folder("Maildir/.Broken")
+      expect subjects() == ["new [] one", "new [] two"] and not is_folder("Maildir/.Broken")
     },
   )
 }
@@ -301,7 +298,7 @@ test "folders that only look as if they overlap are converted, and either may be
     link("Mail", "from")
     link("Maildir", "to")
     expect run_command(each("--tree Mail Mail/../Maildir", "--tree from to/")).exit_code == 0
-    expect stored() == ["new [] one"]
+    expect subjects() == ["new [] one"]
   })
 }
 
@@ -322,7 +319,7 @@ test "blank lines are an empty mailbox, and one with a byte-order mark is skippe
       stderr: "mbox2maildir: Mail/Marked: skipped, since it isn't a mailbox\n",
     }
 
-    expect stored() == ["new [] one"] and is_subfolder(".Blank")
+    expect subjects() == ["new [] one"] and is_subfolder(".Blank")
   })
 }
 
@@ -351,7 +348,7 @@ fn expect_failure(message: Str) {
     stderr: "mbox2maildir: {message}\n",
   }
 
-  expect stored() == [".A/new [] a", ".z/new [] z"]
+  expect subjects() == [".A/new [] a", ".z/new [] z"]
 }
 
 test "a mailbox or a directory that can't be read fails alone, and leaves no trace" with scenarios {
@@ -416,7 +413,7 @@ test "a place of 255 bytes isn't too long" with scenarios {
   name = "m".repeat(254)
   with_files([("Mail/{name}", mail("m"))], () => {
     expect run_command(command).exit_code == 0
-    expect stored() == [".{name}/new [] m"]
+    expect subjects() == [".{name}/new [] m"]
   })
 }
 
@@ -450,11 +447,12 @@ test "what a mailbox wrote before it failed isn't in the sum, or written again" 
     result = run_command(command)
     expect result.exit_code == 1 and result.stderr.starts_with("mbox2maildir: Mail/m: ")
     expect result.stdout.ends_with("\n2 messages written\n") and not result.stdout.contains(".m")
-    expect stored().has(".m/new [] 2")
+    expect subjects().has(".m/new [] 2")
 
     chmod("Maildir/.m/cur", 0o700)
     expect run_command(command).stdout.ends_with("\n1 message written\n")
-    expect stored()[1..4] == [".m/cur [S] 3", ".m/new [] 1", ".m/new [] 2"] and stored().size == 5
+    expect subjects()[1..4] == [".m/cur [S] 3", ".m/new [] 1", ".m/new [] 2"]
+      and subjects().size == 5
   })
 }
 
@@ -470,7 +468,7 @@ test "mail that's moved into a finished mailbox is reported, and the next run wr
       == "A -> .A: 1 message written\nz -> .z: 1 message written\n2 messages written\n"
     expect process.stderr() == "mbox2maildir: Mail/A: it has changed since it was read\n"
     expect run_command(command).exit_code == 0
-    expect stored() == [".A/new [] a", ".A/new [] moved", ".z/new [] z"]
+    expect subjects() == [".A/new [] a", ".A/new [] moved", ".z/new [] z"]
   })
 }
 
@@ -515,7 +513,7 @@ test "however and whenever a mailbox changes while there's mail to write, the ru
       () => run_command(arguments),
       _ => {
         has_begun = is_folder("Maildir/.A")
-        is_unfinished = stored().count(file => file.contains("/new ")) < count
+        is_unfinished = subjects().count(file => file.contains("/new ")) < count
         main_host().run_function(() => change.make())
         has_begun and is_unfinished
       },
@@ -551,7 +549,7 @@ const small_tree: List<(Text, Text)> = [
   ("Mail/Work.sbd/Clients", mail("1") + mail("2", "0001") + mail("3")),
 ]
 
-const small_tree_stored: List<Text> = [
+const small_tree_subjects: List<Text> = [
   ".Work.Clients/cur [S] 2",
   ".Work.Clients/new [] 1",
   ".Work.Clients/new [] 3",
@@ -570,13 +568,13 @@ test "whatever fails, each message of a tree ends up in exactly one file" with s
     before = listing("Mail")
     simulate(
       () => for _ in 0..2 {
-        if run_command(command).exit_code == 0 { expect stored() == small_tree_stored }
+        if run_command(command).exit_code == 0 { expect subjects() == small_tree_subjects }
       }
     )
 
     expect run_command(command).exit_code == 0
     power_loss()
-    expect stored() == small_tree_stored
+    expect subjects() == small_tree_subjects
     expect is_maildir("Maildir") and is_subfolder(".Work.Clients")
     expect listing("Mail") == before
   })
@@ -588,10 +586,10 @@ test "whatever fails, either command carries on what the other began" with scena
   with_small_tree(() => {
     simulate(() => { _ = run_command(first) })
     expect run_command(second).exit_code == 0
-    expect stored().first_items(3) == small_tree_stored[..3]
+    expect subjects().first_items(3) == small_tree_subjects[..3]
 
     expect run_command(command).exit_code == 0
-    expect stored() == small_tree_stored and is_subfolder(".Work.Clients")
+    expect subjects() == small_tree_subjects and is_subfolder(".Work.Clients")
   })
 }
 
@@ -622,7 +620,7 @@ test "a tree's run and another at once write each message once" with scenarios {
 
     if operation == 400 { expect second is none }  // So no operation was left out.
     expect first.exit_code == 0 and (second?.exit_code else 0) == 0
-    expect stored() == small_tree_stored
+    expect subjects() == small_tree_subjects
   })
 }
 
@@ -677,6 +675,6 @@ test "a tree matches a simple model" (drawn: DrawnTree) with scenarios {
       if files.size == 1 { "1 message written\n" } else { "{files.size} messages written\n" }
     )
     expect run_command(command) == CommandResult { stdout }
-    expect stored() == files.sorted()
+    expect subjects() == files.sorted()
   })
 }
