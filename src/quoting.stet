@@ -18,8 +18,7 @@ pub fn MaybeQuoted.of(
   is_as_stored: fn([u8]) -> Bool fails io.Error,
 ) -> MaybeQuoted {
   header = header_of(as_parsed.bytes)
-  looks_quoted = header.split('\n').any(line => is_quoted(line))
-  quoted_size = if looks_quoted and is_as_stored(header) { header.size } else { 0 }
+  quoted_size = if has_quoted_line(header) and is_as_stored(header) { header.size } else { 0 }
   MaybeQuoted { as_parsed, quoted_size }
 }
 
@@ -40,6 +39,11 @@ pub fn MaybeQuoted.unquoted(take self) -> mbox.Message {
 fn header_of(message: [u8]) -> [u8] {
   start = if message.starts_with(">From ") { 1 } else { 0 }
   message[..start + headers.size(message[start..])]
+}
+
+// Few headers have one, and the search is quicker than looking at each line.
+fn has_quoted_line(header: [u8]) -> Bool {
+  header.contains(">From ") and header.split('\n').any(line => is_quoted(line))
 }
 
 fn is_quoted(line: [u8]) -> Bool {
